@@ -1,0 +1,28 @@
+# Notes
+
+## Open questions
+
+SPEC.md is a short brief. These are the choices that its owner may want to make differently.
+
+- **Do a family's documents move together?** No. Each moves by its own age, so a contract can be
+  offsite while its amendment is still in the working repository. Holds and disposal always cover
+  the whole family.
+- **When does a retention period start and end?** It runs from the document's signing, and includes
+  its last day. Seven years from 2015-03-01 keeps a document through 2022-03-01.
+- **Who orders a disposal?** The records office does, by itself, on the first day that nothing keeps
+  the family. There's no approval step.
+- **Can a hold be lifted?** Yes. A reviewer may give it a release date. Without one it lasts forever.
+- **What does a late hold save?** Nothing. Once one repository has begun to destroy a family, the
+  others finish the job, and the register reports the hold as too late.
+- **Can a document come back from cheaper storage?** No. The brief only moves documents as they age.
+
+## Rules that must always hold
+
+1. Once my hold is acknowledged, the contract and all its amendments survive until I release it.
+2. Nothing in a family is destroyed until its last member's retention period has ended.
+3. When a disposal is certified, every copy is gone, and no late transfer brings one back.
+4. A move never loses a document, and a finished move leaves no stray copy.
+5. I'm told that my hold was too late only if destruction had really begun, and an answer to a hold
+   is never taken back.
+6. Once the network delivers again, every hold is answered, and every move and disposal that's due
+   is finished.
