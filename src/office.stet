@@ -1,0 +1,101 @@
+// The rules that the records office follows. It orders moves and disposals, sends the reviewers'
+// holds, and certifies disposals. All that it knows of the repositories comes from their reports.
+import ./protocol { Day, DocumentId, HoldNumber, Message, Report, Site, contract }
+
+// When a document is due to move, and the last day of its own retention period.
+pub data Schedule { archive_on: Day, offsite_on: Day, keep_through: Day }
+
+pub fn Schedule.is_due_to_leave(self, site: Site, today: Day) -> Bool {
+  match site {
+    :working => today >= @archive_on
+    :archive => today >= @offsite_on
+    :offsite => false
+  }
+}
+
+pub type Answer = unanswered | acknowledged(Day) | too_late(Day)
+pub data Hold { answer: Answer, is_released: Bool = false }
+
+pub type Office {
+  pub readonly schedules: List<Schedule>,
+  pub readonly locations: List<Site>,     // Where each document's last finished move took it.
+  pub readonly holds: List<Hold> = [],    // Hold number n is at index n - 1.
+  pub readonly emptied: List<Site> = [],  // The repositories that have reported destruction.
+  pub readonly certified_on: Day? = none,
+}
+
+pub fn Office.new(schedules: [Schedule]) -> Office {
+  Office { schedules: copy schedules, locations: List.filled(schedules.size, Site.working) }
+}
+
+pub fn Office.place_hold(edit self, today: Day) -> HoldNumber {
+  @holds.push(Hold { answer: if @emptied.is_empty() { :unanswered } else { :too_late(today) } })
+  @holds.size
+}
+
+pub fn Office.release_hold(edit self, number: HoldNumber) { @holds[number - 1].is_released = true }
+
+// A released hold has to be answered too. Otherwise the office couldn't tell, once the family was
+// destroyed, whether that hold had been too late.
+pub fn Office.may_dispose(self, today: Day) -> Bool {
+  @schedules.all(schedule => schedule.keep_through < today)
+    and @holds.all(hold => hold.is_released and hold.answer != :unanswered)
+}
+
+// Returns every request that's due and still lacks its report.
+pub fn Office.requests(self, today: Day) -> List<Message> {
+  var requests = List<Message>()
+  if not @emptied.is_empty() {
+    for site in Site.all {
+      if not @emptied.has(site) { requests.push(:request(site, :purge)) }
+    }
+
+    return requests
+  }
+
+  for index, hold in @holds {
+    if hold.answer == :unanswered {
+      requests.push(:request(@locations[contract], :hold(index + 1)))
+    }
+  }
+
+  for document, site in @locations {
+    if @schedules[document].is_due_to_leave(site, today) {
+      requests.push(:request(site, :move(document)))
+    }
+  }
+
+  if @may_dispose(today) {
+    requests.push(:request(@locations[contract], :dispose(@holds.size)))
+  }
+
+  requests
+}
+
+pub fn Office.receive(edit self, from: Site, report: Report, today: Day) {
+  match report {
+    :moved(document) => @record_move(document, from)
+    :held(number) => @record_acknowledgment(number, today)
+    :destroyed => @record_destruction(from, today)
+  }
+}
+
+fn Office.record_move(edit self, document: DocumentId, from: Site) {
+  if @locations[document] == from and from.next() is some(next) { @locations[document] = next }
+}
+
+fn Office.record_acknowledgment(edit self, number: HoldNumber, today: Day) {
+  edit hold = @holds[number - 1]
+  if hold.answer == :unanswered { hold.answer = :acknowledged(today) }
+}
+
+// A hold that's still unanswered was placed after the order was written. If it had been recorded
+// in time it would have outranked the order, so it has no acknowledgment on the way.
+fn Office.record_destruction(edit self, site: Site, today: Day) {
+  for edit hold in @holds {
+    if hold.answer == :unanswered { hold.answer = :too_late(today) }
+  }
+
+  @emptied.push_unique(site)
+  if @certified_on is none and Site.all.all(each => @emptied.has(each)) { @certified_on = today }
+}
