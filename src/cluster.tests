@@ -1,0 +1,109 @@
+import random
+import ./office { Answer }
+import ./protocol { Request }
+
+// The amendment moves later than the contract, and is kept longer.
+const schedules = [
+  Schedule { archive_on: 1, offsite_on: 3, keep_through: 1 },
+  Schedule { archive_on: 2, offsite_on: 5, keep_through: 3 },
+]
+
+fn Cluster.has_every_document(self) -> Bool { [0, 1].all(id => not @copies(id).is_empty()) }
+fn Cluster.has_no_copy(self) -> Bool { [0, 1].all(id => @copies(id).is_empty()) }
+
+// Delivers each request, and each reply to it, until the office has nothing left to ask.
+fn Cluster.settle(edit self) {
+  for _ in 0..10 {
+    for request in @send_requests() {
+      var message = request
+      while @deliver(message) is some(:send(reply)) { message = reply }
+    }
+  }
+
+  expect @send_requests() == []
+}
+
+// The rules in NOTES.md, for one step.
+fn expect_no_harm(before: Cluster, after: Cluster) {
+  if after.today <= 3 { expect after.has_every_document() }
+  if after.office.certified_on is not none { expect after.has_no_copy() }
+  if before.office.certified_on is some(day) { expect after.office.certified_on == day }
+
+  for index, hold in before.office.holds {
+    if hold.answer != :unanswered { expect after.office.holds[index].answer == hold.answer }
+  }
+
+  for hold in after.office.holds {
+    if hold.answer is :acknowledged(_) and not hold.is_released {
+      expect after.has_every_document()
+    }
+
+    if hold.answer is :too_late(_) {
+      expect Site.all.any(site => after.repository(site).destroyed_on is not none)
+    }
+  }
+}
+
+// Favors recent messages, so that runs get somewhere, but may replay any from the past.
+fn Cluster.take_hostile_step(edit self, edit rng: random.Rng) {
+  roll = rng.below(100)
+  if roll < 5 {
+    @advance_to(@today + 1)
+  } else if roll < 7 {
+    _ = @place_hold()
+  } else if roll < 15 {
+    if @office.holds.size > 0 { @release_hold(rng.between(1, @office.holds.size)) }
+  } else if roll < 35 {
+    _ = @send_requests()
+  } else {
+    sent = @sent.keys()
+    if rng.choice(if roll < 70 { sent.last_items(4) } else { sent[..] }) is some(message) {
+      _ = @deliver(message)
+    }
+  }
+}
+
+test "a hostile network does no harm, and the work is finished once it heals" (seed: u32) {
+  var rng = random.new(seed), cluster = Cluster(schedules, 0)
+  for _ in 0..rng.below(400) {
+    before = cluster
+    cluster.take_hostile_step(edit rng)
+    expect_no_harm(before, cluster)
+  }
+
+  cluster.advance_to(cluster.today + 5)
+  cluster.settle()
+  expect cluster.office.holds.all(hold => hold.answer != :unanswered)
+  if cluster.office.holds.any(hold => hold.answer is :acknowledged(_) and not hold.is_released) {
+    expect cluster.copies(0) == [:offsite] and cluster.copies(1) == [:offsite]
+  } else {
+    expect cluster.office.certified_on is not none
+  }
+
+  for number in 1..=cluster.office.holds.size { cluster.release_hold(number) }
+  cluster.settle()
+  for message in cluster.sent.keys() { _ = cluster.deliver(message) }
+  expect cluster.office.certified_on is not none and cluster.has_no_copy()
+}
+
+test "a race is won by whichever reaches the contract first" {
+  hold_wins = each(true, false)
+  var cluster = Cluster(schedules, 4)
+  _ = cluster.send_requests()
+  _ = cluster.place_hold()
+  _ = cluster.send_requests()
+
+  // The contract gets to the archive, but working still has its copy and both have to chase it.
+  _ = cluster.deliver(:request(:working, :move(0)))
+  _ = cluster.deliver(:request(:archive, :transfer(0, 0)))
+  for request in if hold_wins { [Request.hold(1), :dispose(0)] } else { [:dispose(0), :hold(1)] } {
+    _ = cluster.deliver(:request(:working, request))
+    _ = cluster.deliver(:request(:archive, request))
+  }
+
+  cluster.settle()
+  answer: Answer = if hold_wins { :acknowledged(4) } else { :too_late(4) }
+  expect cluster.office.holds[0].answer == answer
+  expect cluster.copies(0) == if hold_wins { [Site.offsite][..] } else { [] }
+  expect cluster.copies(1) == if hold_wins { [Site.archive][..] } else { [] }
+}
