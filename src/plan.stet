@@ -1,0 +1,156 @@
+// Reads the plan that reviewers write. README.md describes its lines.
+import ./dates { Period }
+import ./office { Schedule }
+import ./protocol { Day, contract }
+
+pub data Document { name: Text, signed: Day, schedule: Schedule }
+pub data PlannedHold { name: Text, placed: Day, released: Day? }
+
+// The first document is the contract. The holds are in the order that they're placed, which is the
+// order in which the office numbers them.
+pub data Family { documents: List<Document>, holds: List<PlannedHold> = [] }
+  where documents.size > 0
+
+pub fn Family.name(self) -> Str { @documents[contract].name }
+
+pub data Plan { until: Day, families: List<Family> }
+
+// A mistake with no line is about the plan as a whole.
+pub data Mistake { line: Int?, message: Text }
+
+// What's wrong with the line that's being read.
+type Problem { message: Text }
+
+fn problem(message: Str) -> Problem { Problem { message } }
+
+// The plan so far.
+type Draft {
+  until: Day? = none,
+  archive_after: Period? = none,
+  offsite_after: Period? = none,
+  families: List<Family> = [],
+  given: Set<Text> = Set(),  // The settings and names that mustn't be given again.
+}
+
+pub fn parse(text: Str) -> Plan {
+  var draft = Draft {}
+  for index, line in text.trim_prefix("\u{feff}").lines() {
+    draft.read_line(line) catch e { fail Mistake { line: index + 1, message: e.message } }
+  }
+
+  until = draft.until else fail Mistake { line: none, message: "the plan needs `until DATE`" }
+  for edit family in draft.families { family.holds.sort_by(hold => hold.placed) }
+  Plan { until, families: draft.families }
+}
+
+fn Draft.read_line(edit self, line: Str) {
+  var words = line.words().list()
+  if words.find_where(word => word.starts_with("#")) is some(comment) { words.truncate(comment) }
+  if words.any(word => word.chars.any(c => c.is_unsafe_to_print())) {
+    fail problem("the line has a control character")
+  }
+
+  match words {
+    [] => {}
+    ["until", date] => {
+      @give_once("until")
+      @until = read_date(date)
+    }
+    ["archive", "after", count, unit] => {
+      @give_once("archive after")
+      @archive_after = read_period(count, unit)
+    }
+    ["offsite", "after", count, unit] => {
+      @give_once("offsite after")
+      @offsite_after = read_period(count, unit)
+    }
+    ["contract", name, "signed", date, "keep", first, second] => {
+      @give_once("contract {name}")
+      @families.push(Family { documents: [@read_document(name, date, first, second)] })
+    }
+    ["amendment", name, "signed", date, "keep", first, second] => {
+      @add_amendment(@read_document(name, date, first, second))
+    }
+    ["hold", name, "placed", placed] => @add_hold(name, read_date(placed), none)
+    ["hold", name, "placed", placed, "released", released] => {
+      @add_hold(name, read_date(placed), read_date(released))
+    }
+    [keyword, ..] => {
+      form = form_of(keyword) else fail problem("a line can't begin with `{keyword}`")
+      fail problem("expected `{form}`")
+    }
+  }
+}
+
+table form_of(keyword: Str) -> Str? {
+  "until"     => "until DATE"
+  "archive"   => "archive after PERIOD"
+  "offsite"   => "offsite after PERIOD"
+  "contract"  => "contract NAME signed DATE keep (PERIOD | through DATE)"
+  "amendment" => "amendment NAME signed DATE keep (PERIOD | through DATE)"
+  "hold"      => "hold NAME placed DATE [released DATE]"
+  else        => none
+}
+
+fn Draft.give_once(edit self, what: Str) {
+  if @given.has(what) { fail problem("`{what}` is given twice") }
+  @given.add(what)
+}
+
+// The two words after `keep` are a period, or `through` and a date.
+fn Draft.read_document(self, name: Str, date: Str, first: Str, second: Str) -> Document {
+  (some(archive_after), some(offsite_after)) = (@archive_after, @offsite_after)
+    else fail problem("`archive after PERIOD` and `offsite after PERIOD` have to come first")
+
+  signed = read_date(date)
+  keep_through = if first == "through" {
+    read_date(second)
+  } else {
+    end_of(read_period(first, second), signed)
+  }
+
+  if keep_through < signed { fail problem("the retention period ends before the signing") }
+
+  archive_on = end_of(archive_after, signed)
+  offsite_on = end_of(offsite_after, signed)
+  Document { name, signed, schedule: Schedule { archive_on, offsite_on, keep_through } }
+}
+
+fn Draft.add_amendment(edit self, take amendment: Document) {
+  family_name = @latest_family_name()
+  if amendment.name == family_name { fail problem("an amendment can't have its contract's name") }
+  @give_once("amendment {amendment.name} of {family_name}")
+
+  edit family = @families[@families.size - 1]
+  if amendment.signed < family.documents[contract].signed {
+    fail problem("the amendment is signed before its contract")
+  }
+
+  family.documents.push(amendment)
+}
+
+fn Draft.add_hold(edit self, name: Str, placed: Day, released: Day?) {
+  @give_once("hold {name} on {@latest_family_name()}")
+  if released is some(day) and day < placed {
+    fail problem("the hold is released before it's placed")
+  }
+
+  @families[@families.size - 1].holds.push(PlannedHold { name, placed, released })
+}
+
+fn Draft.latest_family_name(self) -> Text {
+  family = @families.last() else fail problem("a contract has to come first")
+  family.name()
+}
+
+fn read_date(word: Str) -> Day {
+  dates.parse(word) else fail problem("`{word}` isn't a date such as 2027-01-31")
+}
+
+fn read_period(count: Str, unit: Str) -> Period {
+  Period.parse(count, unit) else fail problem("`{count} {unit}` isn't a period such as 7 years")
+}
+
+fn end_of(period: Period, start: Day) -> Day {
+  period.after(start) else fail problem("a period runs past the year 9999")
+}

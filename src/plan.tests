@@ -1,0 +1,73 @@
+const settings = "until 2030-01-01\narchive after 18 months\noffsite after 5 years\n"
+const acme = "contract acme signed 2015-03-01 keep 7 years\n"
+
+fn day(date: Str) -> Day { dates.parse(date) else panic("not a date") }
+
+fn mistake_in(text: Str) -> Text {
+  _ = parse(text) catch e { return "{e.line else 0}: {e.message}" }
+  "none"
+}
+
+test "a family is a contract and the lines below it" {
+  plan = parse(
+    settings + acme + """
+        amendment price signed 2016-01-31 keep through 2040-01-01  # a comment
+        hold case#2 placed 2021-01-01
+        hold case#1 placed 2020-01-01 released 2020-06-01
+
+      contract birch signed 2020-01-01 keep 1 day
+        hold case#2 placed 2021-01-01
+      """
+  )
+  expect plan.until == day("2030-01-01")
+  expect plan.families.map(family => family.name()) == ["acme", "birch"]
+
+  family = plan.families[0]
+  expect family.documents[0].schedule.keep_through == day("2022-03-01")
+  expect family.documents[1].schedule == Schedule {
+    archive_on: day("2017-07-31"),
+    offsite_on: day("2021-01-31"),
+    keep_through: day("2040-01-01"),
+  }
+
+  expect family.holds == [
+    PlannedHold { name: "case#1", placed: day("2020-01-01"), released: day("2020-06-01") },
+    PlannedHold { name: "case#2", placed: day("2021-01-01"), released: none },
+  ]
+}
+
+test "a plan from a Windows editor is read" {
+  expect parse("\u{feff}" + (settings + acme).replace("\n", "\r\n")) == parse(settings + acme)
+}
+
+test mistake_in {
+  ""                     => "0: the plan needs `until DATE`"
+  "until 2030-02-30"     => "1: `2030-02-30` isn't a date such as 2027-01-31"
+  "until"                => "1: expected `until DATE`"
+  "\nshred it"           => "2: a line can't begin with `shred`"
+  "archive after -1 day" => "1: `-1 day` isn't a period such as 7 years"
+  "hold \u{1b}"          => "1: the line has a control character"
+  acme                   => "1: `archive after PERIOD` and `offsite after PERIOD` have to come first"
+  settings + settings    => "4: `until` is given twice"
+  settings + acme + acme => "5: `contract acme` is given twice"
+}
+
+fn mistake_below_acme(lines: Str) -> Text { mistake_in(settings + acme + lines) }
+
+test "a family that makes no sense is refused" {
+  expect mistake_in(settings + "hold h placed 2020-01-01") == "4: a contract has to come first"
+  expect mistake_below_acme("hold h placed 2020-01-02 released 2020-01-01")
+    == "5: the hold is released before it's placed"
+  expect mistake_below_acme("hold h placed 2020-01-01\n".repeat(2))
+    == "6: `hold h on acme` is given twice"
+  expect mistake_below_acme("amendment a signed 2020-01-01 keep 1 day\n".repeat(2))
+    == "6: `amendment a of acme` is given twice"
+  expect mistake_below_acme("amendment acme signed 2020-01-01 keep 1 day")
+    == "5: an amendment can't have its contract's name"
+  expect mistake_below_acme("amendment a signed 2015-02-28 keep 1 day")
+    == "5: the amendment is signed before its contract"
+  expect mistake_below_acme("amendment a signed 2020-01-01 keep through 2019-12-31")
+    == "5: the retention period ends before the signing"
+  expect mistake_below_acme("amendment a signed 2020-01-01 keep 4294967295 years")
+    == "5: a period runs past the year 9999"
+}
