@@ -1,7 +1,8 @@
 // Reads the plan that reviewers write. README.md describes its lines.
 import ./dates { Period }
+import ./network { Conditions, Days, Delay, Outage, Percent }
 import ./office { Schedule }
-import ./protocol { Day, contract }
+import ./protocol { Day, Site, contract }
 
 pub data Document { name: Text, signed: Day, schedule: Schedule }
 pub data PlannedHold { name: Text, placed: Day, released: Day? }
@@ -13,7 +14,7 @@ pub data Family { documents: List<Document>, holds: List<PlannedHold> = [] }
 
 pub fn Family.name(self) -> Str { @documents[contract].name }
 
-pub data Plan { until: Day, families: List<Family> }
+pub data Plan { until: Day, conditions: Conditions, retry_after: Days, families: List<Family> }
 
 // A mistake with no line is about the plan as a whole.
 pub data Mistake { line: Int?, message: Text }
@@ -28,6 +29,8 @@ type Draft {
   until: Day? = none,
   archive_after: Period? = none,
   offsite_after: Period? = none,
+  conditions: Conditions = Conditions {},
+  retry_after: Days = 7,
   families: List<Family> = [],
   given: Set<Text> = Set(),  // The settings and names that mustn't be given again.
 }
@@ -40,7 +43,12 @@ pub fn parse(text: Str) -> Plan {
 
   until = draft.until else fail Mistake { line: none, message: "the plan needs `until DATE`" }
   for edit family in draft.families { family.holds.sort_by(hold => hold.placed) }
-  Plan { until, families: draft.families }
+  Plan {
+    until,
+    conditions: draft.conditions,
+    retry_after: draft.retry_after,
+    families: draft.families,
+  }
 }
 
 fn Draft.read_line(edit self, line: Str) {
@@ -64,6 +72,25 @@ fn Draft.read_line(edit self, line: Str) {
       @give_once("offsite after")
       @offsite_after = read_period(count, unit)
     }
+    ["lose", share] => {
+      @give_once("lose")
+      @conditions.loss = read_percent(share)
+    }
+    ["duplicate", share] => {
+      @give_once("duplicate")
+      @conditions.duplication = read_percent(share)
+    }
+    ["delay", shortest, "to", longest, "day" | "days"] => {
+      @give_once("delay")
+      @conditions.delay = read_delay(shortest, longest)
+    }
+    ["retry", "after", count, "day" | "days"] => {
+      @give_once("retry after")
+      @retry_after = read_days(count)
+    }
+    ["outage", site, "from", from, "through", through] => {
+      @conditions.outages.push(read_outage(site, from, through))
+    }
     ["contract", name, "signed", date, "keep", first, second] => {
       @give_once("contract {name}")
       @families.push(Family { documents: [@read_document(name, date, first, second)] })
@@ -86,6 +113,11 @@ table form_of(keyword: Str) -> Str? {
   "until"     => "until DATE"
   "archive"   => "archive after PERIOD"
   "offsite"   => "offsite after PERIOD"
+  "lose"      => "lose N%"
+  "duplicate" => "duplicate N%"
+  "delay"     => "delay N to N days"
+  "retry"     => "retry after N days"
+  "outage"    => "outage REPOSITORY from DATE through DATE"
   "contract"  => "contract NAME signed DATE keep (PERIOD | through DATE)"
   "amendment" => "amendment NAME signed DATE keep (PERIOD | through DATE)"
   "hold"      => "hold NAME placed DATE [released DATE]"
@@ -153,4 +185,33 @@ fn read_period(count: Str, unit: Str) -> Period {
 
 fn end_of(period: Period, start: Day) -> Day {
   period.after(start) else fail problem("a period runs past the year 9999")
+}
+
+fn read_percent(word: Str) -> Percent {
+  if word.strip_suffix("%")?.parse_digits(10) is some(number)
+      and Percent.of(number) is some(share) {
+    return share
+  }
+
+  fail problem("`{word}` isn't a share from 0% to 100%")
+}
+
+fn read_days(word: Str) -> Days {
+  if word.parse_digits(10) is some(number) and Days.of(number) is some(days) { return days }
+  fail problem("`{word}` isn't a number of days from 1 to 3652424")
+}
+
+fn read_delay(first: Str, second: Str) -> Delay {
+  shortest = read_days(first)
+  longest = read_days(second)
+  if longest < shortest { fail problem("the shorter delay has to come first") }
+  Delay { shortest, longest }
+}
+
+fn read_outage(name: Str, first: Str, second: Str) -> Outage {
+  site = Site.from_name(name) else fail problem("`{name}` isn't working, archive or offsite")
+  from = read_date(first)
+  through = read_date(second)
+  if through < from { fail problem("the outage ends before it begins") }
+  Outage { site, from, through }
 }

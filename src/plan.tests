@@ -71,3 +71,35 @@ test "a family that makes no sense is refused" {
   expect mistake_below_acme("amendment a signed 2020-01-01 keep 4294967295 years")
     == "5: a period runs past the year 9999"
 }
+
+test "the network is reliable unless the plan says otherwise" {
+  expect parse(settings).conditions == Conditions {} and parse(settings).retry_after == 7
+
+  plan = parse(
+    settings + """
+      lose 100%
+      duplicate 5%
+      delay 2 to 9 days
+      retry after 1 day
+      outage archive from 1970-01-02 through 1970-01-04
+      """
+  )
+  expect plan.retry_after == 1
+  expect plan.conditions == Conditions {
+    loss: 100,
+    duplication: 5,
+    delay: Delay { shortest: 2, longest: 9 },
+    outages: [Outage { site: :archive, from: 1, through: 3 }],
+  }
+}
+
+test "a network that makes no sense is refused" {
+  expect mistake_in("lose 101%") == "1: `101%` isn't a share from 0% to 100%"
+  expect mistake_in("duplicate 5") == "1: `5` isn't a share from 0% to 100%"
+  expect mistake_in("delay 3 to 2 days") == "1: the shorter delay has to come first"
+  expect mistake_in("retry after 0 days") == "1: `0` isn't a number of days from 1 to 3652424"
+  expect mistake_in("outage attic from 2020-01-01 through 2020-01-01")
+    == "1: `attic` isn't working, archive or offsite"
+  expect mistake_in("outage archive from 2020-01-02 through 2020-01-01")
+    == "1: the outage ends before it begins"
+}
