@@ -38,6 +38,10 @@ pub fn Cluster.copies(self, document: DocumentId) -> List<Site> {
   Site.all.filter(site => @repository(site).has_copy(document))
 }
 
+pub fn Cluster.destruction_began_on(self) -> Day? {
+  Site.all.filter_map(site => @repository(site).destroyed_on).min()
+}
+
 pub fn Cluster.advance_to(edit self, day: Day) {
   require day >= @today
 

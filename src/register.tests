@@ -1,0 +1,63 @@
+import random
+import ./simulation
+
+// Returns the register's rows, with " | " between their cells. Disposal is due on 2021-01-02.
+fn rows_on(date: Str, more_lines: Str = "") -> List<Text> {
+  parsed = plan.parse("""
+    until {date}
+    archive after 1 year
+    offsite after 20 years
+    contract acme signed 2010-01-01 keep 3 years
+    amendment price signed 2020-06-01 keep through 2021-01-01
+    {more_lines}
+    """)
+  var register = Register(parsed.until)
+  register.add(parsed.families[0], simulation.run(parsed, parsed.families[0], random.new(1)))
+  (register.documents[1..] + register.holds[1..]).map(row => row.join(" | "))
+}
+
+test "a contract is kept for its own retention period, and for its amendment's" {
+  expect rows_on("2013-01-01") == [
+    "acme | archive | kept for retention through 2013-01-01; price's retention through 2021-01-01",
+    "  price | - | to be signed on 2020-06-01",
+  ]
+  expect rows_on("2021-01-01") == [
+    "acme | archive | kept for price's retention through 2021-01-01",
+    "  price | working | kept for retention through 2021-01-01",
+  ]
+}
+
+test "a move shows every copy" {
+  expect rows_on("2011-01-02")[0].starts_with("acme | working (moving to archive) |")
+  expect rows_on("2011-01-03")[0].starts_with("acme | working and archive (moving to archive) |")
+}
+
+test "each stage of a disposal is shown" {
+  expect rows_on("2021-01-02")[0] == "acme | archive | awaiting the disposal order"
+  expect rows_on("2021-01-03") == [
+    "acme | none | destroyed, not yet certified",
+    "  price | working | awaiting destruction, which began on 2021-01-03",
+  ]
+  expect rows_on("2021-01-06")[1] == "  price | none | destroyed, certified on 2021-01-06"
+}
+
+test "each stage of a hold is shown" {
+  hold = "hold h placed 2021-01-02 released 2021-03-01"
+  expect rows_on("2021-01-01", hold).size == 2
+  expect rows_on("2021-01-03", hold)[1..] == [
+    "  price | working | kept for hold h (not yet acknowledged)",
+    "h | acme | 2021-01-02 | not yet acknowledged",
+  ]
+  expect rows_on("2021-02-28", hold)[1..]
+    == ["  price | working | kept for hold h", "h | acme | 2021-01-02 | acknowledged on 2021-01-04"]
+  expect rows_on("2021-03-01", hold)[1..] == [
+    "  price | working | awaiting the disposal order",
+    "h | acme | 2021-01-02 | acknowledged on 2021-01-04, released on 2021-03-01",
+  ]
+}
+
+test "a late hold is shown as soon as it has lost, and is never a reason for keeping" {
+  rows = rows_on(each("2021-01-03", "2021-01-04", "2030-01-01"), "hold h placed 2021-01-03")
+  expect rows[2] == "h | acme | 2021-01-03 | TOO LATE: destruction began on 2021-01-03"
+  expect not rows[1].contains("kept")
+}
