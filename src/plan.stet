@@ -19,6 +19,10 @@ pub data Plan { until: Day, conditions: Conditions, retry_after: Days, families:
 // A mistake with no line is about the plan as a whole.
 pub data Mistake { line: Int?, message: Text }
 
+pub fn Mistake.text(self) -> Text {
+  if @line is some(line) { "line {line}: {@message}" } else { @message }
+}
+
 // What's wrong with the line that's being read.
 type Problem { message: Text }
 
@@ -35,7 +39,8 @@ type Draft {
   given: Set<Text> = Set(),  // The settings and names that mustn't be given again.
 }
 
-pub fn parse(text: Str) -> Plan {
+pub fn parse(contents: [u8]) -> Plan {
+  text = contents.utf8() else fail Mistake { line: none, message: "the plan isn't UTF-8" }
   var draft = Draft {}
   for index, line in text.trim_prefix("\u{feff}").lines() {
     draft.read_line(line) catch e { fail Mistake { line: index + 1, message: e.message } }

@@ -5,7 +5,7 @@ import ./cluster { Cluster }
 import ./dates
 import ./office { Hold }
 import ./plan { Document, Family, PlannedHold }
-import ./protocol { Day, DocumentId, contract }
+import ./protocol { Day, DocumentId, Site, contract }
 
 pub type Register {
   day: Day,
@@ -18,13 +18,12 @@ pub fn Register.new(day: Day) -> Register { Register { day } }
 pub fn Register.add(edit self, family: Family, cluster: Cluster) {
   last = family.documents.max_by(document => document.schedule.keep_through)
     else panic("a family has a contract")
-  holds = hold_reasons(family, cluster)
   for id, document in family.documents {
     name: Text = if id == contract { document.name } else { "  {document.name}" }
     if document.signed > @day {
       @documents.push([name, "-", "to be signed on {dates.format(document.signed)}"])
     } else {
-      reasons = holds + retention_reasons(document, last, @day)
+      reasons = hold_reasons(family, cluster) + retention_reasons(document, last, @day)
       @documents.push([name, location(cluster, id), status(cluster, id, reasons)])
     }
   }
@@ -57,8 +56,12 @@ fn status(cluster: Cluster, id: DocumentId, reasons: [Text]) -> Text {
   }
 
   if cluster.destruction_began_on() is some(day) {
-    if cluster.copies(id).is_empty() { return "destroyed, not yet certified" }
-    return "awaiting destruction, which began on {dates.format(day)}"
+    if not cluster.copies(id).is_empty() {
+      return "awaiting destruction, which began on {dates.format(day)}"
+    }
+
+    silent = Site.all.filter(site => not cluster.office.emptied.has(site))
+    return "destroyed, not certified: no report from {silent.map(site => site.name).join(", ")}"
   }
 
   if cluster.office.may_dispose(cluster.today) { return "awaiting the disposal order" }
@@ -87,7 +90,7 @@ fn retention_reasons(document: Document, last: Document, today: Day) -> List<Tex
   var reasons = List<Text>()
   if today <= own_end { reasons.push("retention through {dates.format(own_end)}") }
   if today <= family_end and own_end < family_end {
-    reasons.push("{last.name}'s retention through {dates.format(family_end)}")
+    reasons.push("retention of {last.name} through {dates.format(family_end)}")
   }
 
   reasons

@@ -18,11 +18,11 @@ fn rows_on(date: Str, more_lines: Str = "") -> List<Text> {
 
 test "a contract is kept for its own retention period, and for its amendment's" {
   expect rows_on("2013-01-01") == [
-    "acme | archive | kept for retention through 2013-01-01; price's retention through 2021-01-01",
+    "acme | archive | kept for retention through 2013-01-01; retention of price through 2021-01-01",
     "  price | - | to be signed on 2020-06-01",
   ]
   expect rows_on("2021-01-01") == [
-    "acme | archive | kept for price's retention through 2021-01-01",
+    "acme | archive | kept for retention of price through 2021-01-01",
     "  price | working | kept for retention through 2021-01-01",
   ]
 }
@@ -35,7 +35,7 @@ test "a move shows every copy" {
 test "each stage of a disposal is shown" {
   expect rows_on("2021-01-02")[0] == "acme | archive | awaiting the disposal order"
   expect rows_on("2021-01-03") == [
-    "acme | none | destroyed, not yet certified",
+    "acme | none | destroyed, not certified: no report from working, archive, offsite",
     "  price | working | awaiting destruction, which began on 2021-01-03",
   ]
   expect rows_on("2021-01-06")[1] == "  price | none | destroyed, certified on 2021-01-06"
