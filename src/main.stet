@@ -1,9 +1,10 @@
-// holds [PLAN] [--seed N] [--until DATE]
+// holds [PLAN] [--seed N] [--until DATE] [--trace]
 import cli
 import io
 import random
 import system
 import time
+import ./narration
 import ./plan { Plan }
 import ./register { Register }
 import ./simulation
@@ -13,6 +14,7 @@ data Options {
   plan: cli.File?,    // the families, periods and holds; standard input if it's left out
   seed: u64 = 1,      // chooses which messages are lost, repeated and delayed
   until: time.Date?,  // stop on this date, in place of the plan's
+  trace: Bool,        // first print every event, family by family
 }
 
 Options is cli.Cli { plan as "PLAN", until as "--until DATE" }
@@ -23,11 +25,17 @@ fn read_plan(options: Options) -> Plan {
   parsed
 }
 
-fn write_register(parsed: Plan, options: Options, write: fn([u8]) fails io.Error) {
+fn simulate_plan(parsed: Plan, options: Options, write: fn([u8]) fails io.Error) {
   var register = Register(parsed.until)
   for index, family in parsed.families {
-    register.add(family, simulation.run(parsed, family, random.stream(options.seed, index)))
+    cluster = simulation.run(parsed, family, random.stream(options.seed, index), (day, event) => {
+      if options.trace { write(narration.line(family, day, event)) }
+    })
+
+    register.add(family, cluster)
   }
+
+  if options.trace { write("\n") }
 
   write(register.text())
 }
@@ -45,7 +53,7 @@ fn main() -> u8 {
     }
   }
 
-  io.with_stdout(write => write_register(parsed, options, write)) catch e {
+  io.with_stdout(write => simulate_plan(parsed, options, write)) catch e {
     return report_error(3, "the output is incomplete: {e}")
   }
 

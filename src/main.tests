@@ -50,3 +50,45 @@ test "a mistake in the plan exits with 1, and a bad command line with 2" with sc
     expect run_command("plan --seed -1").exit_code == 2
   })
 }
+
+test "a trace doesn't change the register" with scenarios {
+  with_tool(() => {
+    output = run_command("plan --trace").stdout
+    expect output.ends_with("\n\n" + example_register)
+    expect output.contains(" (lost)\n") and output.contains(" (duplicated)\n")
+    expect output.contains(" dune: offsite is down, and misses the order to purge\n")
+  })
+}
+
+test "a trace tells how an order and a hold chased a moving contract" with scenarios {
+  input = """
+    until 2030-01-01
+    archive after 1 day
+    offsite after 9 years
+    contract acme signed 2020-01-01 keep 1 day
+    hold h placed 2020-01-04
+    """
+  story = """
+    2020-01-02 acme: office sends working the order to move acme
+    2020-01-03 acme: working gets the order to move acme
+    2020-01-03 acme: working sends archive a copy of acme
+    2020-01-03 acme: office sends working the disposal order
+    2020-01-04 acme: a reviewer places hold h
+    2020-01-04 acme: archive gets a copy of acme
+    2020-01-04 acme: archive sends working a receipt for acme
+    2020-01-04 acme: working gets the disposal order
+    2020-01-04 acme: working sends archive the disposal order
+    2020-01-04 acme: office sends working hold h
+    2020-01-05 acme: working gets a receipt for acme
+    2020-01-05 acme: working sends office word that acme has left working
+    2020-01-05 acme: archive gets the disposal order
+    2020-01-05 acme: archive sends office word that the family is destroyed at archive
+    2020-01-05 acme: working gets hold h
+    2020-01-05 acme: working sends archive hold h
+    """
+  with_tool(() => {
+    output = run_command("--trace", input: input).stdout
+    expect output.starts_with(story)
+    expect output.contains("2020-01-08 acme: office certifies the disposal\n\nRegister on")
+  })
+}

@@ -12,7 +12,10 @@ fn rows_on(date: Str, more_lines: Str = "") -> List<Text> {
     {more_lines}
     """)
   var register = Register(parsed.until)
-  register.add(parsed.families[0], simulation.run(parsed, parsed.families[0], random.new(1)))
+  register.add(
+    parsed.families[0],
+    simulation.run(parsed, parsed.families[0], random.new(1), (_, _) => {}),
+  )
   (register.documents[1..] + register.holds[1..]).map(row => row.join(" | "))
 }
 

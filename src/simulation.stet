@@ -3,8 +3,20 @@ import random
 import ./cluster { Cluster }
 import ./network { Conditions, Network }
 import ./plan { Family, Plan }
-import ./protocol { Day, HoldNumber, Message }
+import ./protocol { Day, HoldNumber, Message, Site }
+import ./repository { Refusal }
 import ./retries { Retries }
+
+// What an onlooker sees of a run.
+pub type Event =
+  | hold_placed(HoldNumber)
+  | hold_released(HoldNumber)
+  | posted(from: Site?, Message, copies: Int)  // It's from the office if `from` is none.
+  | missed(Message)                            // Its repository was down.
+  | delivered(Message)
+  | noted(Site)
+  | refused(Site, Refusal)
+  | certified
 
 // What the plan has in store for a day. When a period ends, the office only has to be woken.
 type Appointment = place_hold | release_hold(HoldNumber) | period_ends
@@ -39,7 +51,12 @@ type Simulation {
 }
 
 // Returns the nodes as they are at the end of the plan's last day.
-pub fn run(plan: Plan, family: Family, take rng: random.Rng) -> Cluster {
+pub fn run<E>(
+  plan: Plan,
+  family: Family,
+  take rng: random.Rng,
+  observe: fn(Day, Event) fails E,
+) -> Cluster {
   calendar = appointments(family)
   first_day = min(calendar[0].0, plan.until)
   var simulation = Simulation {
@@ -50,7 +67,9 @@ pub fn run(plan: Plan, family: Family, take rng: random.Rng) -> Cluster {
     calendar,
   }
 
-  while simulation.next_busy_day() is some(day) and day <= plan.until { simulation.live(day) }
+  while simulation.next_busy_day() is some(day) and day <= plan.until {
+    simulation.live(day, event => observe(day, event))
+  }
 
   simulation.cluster.advance_to(plan.until)
   simulation.cluster
@@ -62,26 +81,41 @@ fn Simulation.next_busy_day(self) -> Day? {
 }
 
 // The office writes last, so it never orders a disposal on the day that a hold is placed.
-fn Simulation.live(edit self, today: Day) {
+fn Simulation.live<E>(edit self, today: Day, observe: fn(Event) fails E) {
   @cluster.advance_to(today)
   while @calendar.get(@kept) is some((day, appointment)) and day == today {
     @kept += 1
     match appointment {
-      :place_hold => _ = @cluster.place_hold()
-      :release_hold(number) => @cluster.release_hold(number)
+      :place_hold => observe(:hold_placed(@cluster.place_hold()))
+      :release_hold(number) => {
+        @cluster.release_hold(number)
+        observe(:hold_released(number))
+      }
       :period_ends => {}
     }
   }
 
-  while @network.collect(today) is some(message) { @deliver(message) }
+  while @network.collect(today) is some(message) { @deliver(message, observe) }
+
+  if @cluster.office.certified_on == today { observe(:certified) }
 
   for request in @retries.pick(@cluster.send_requests(), today) {
-    _ = @network.post(request, today)
+    observe(:posted(none, request, @network.post(request, today)))
   }
 }
 
-fn Simulation.deliver(edit self, message: Message) {
+fn Simulation.deliver<E>(edit self, message: Message, observe: fn(Event) fails E) {
   today = @cluster.today
-  if message is :request(site, _) and @conditions.is_down(site, today) { return }
-  if @cluster.deliver(message) is some(:send(reply)) { _ = @network.post(reply, today) }
+  if message is :request(site, _) and @conditions.is_down(site, today) {
+    return observe(:missed(message))
+  }
+
+  observe(:delivered(message))
+  if @cluster.deliver(message) is some(response) and message is :request(site, _) {
+    observe(match response {
+      :send(reply) => :posted(site, reply, @network.post(reply, today))
+      :note => :noted(site)
+      :refuse(refusal) => :refused(site, refusal)
+    })
+  }
 }

@@ -13,7 +13,7 @@ fn run_until(until: Str, more_lines: Str, seed: Int = 1) -> Cluster {
     amendment price signed 2020-06-01 keep through 2021-01-01
     {more_lines}
     """)
-  run(parsed, parsed.families[0], random.new(seed))
+  run(parsed, parsed.families[0], random.new(seed), (_, _) => {})
 }
 
 test "a move takes a day for the order, the transfer and the receipt" {
