@@ -1,8 +1,10 @@
 // The office and the three repositories together, for one family. The network is left outside: any
 // message that has ever been sent may be delivered at any time, any number of times, or never.
 import ./office { Office, Schedule }
-import ./protocol { Day, DocumentId, HoldNumber, Message, Site }
-import ./repository { Repository, Response }
+import ./protocol { Day, DocumentId, HoldNumber, Message, Site, contract }
+import ./repository { Repository, Response, Stage }
+
+part proofs/cluster
 
 pub type Cluster {
   pub readonly today: Day,
@@ -12,9 +14,85 @@ pub type Cluster {
   pub readonly offsite: Repository,
   pub readonly sent: Set<Message> = Set(),
 }
+  // These two carry `rules_hold`, below, from each step to the next.
+  claim is_consistent(self)
+  claim every message in @sent { is_justified(self, message) }
+
+  // A certificate or an answer is never taken back, and no retention period changes.
+  claim every method {
+    @office.schedules == old @office.schedules
+      and (old @office.certified_on is none or @office.certified_on == old @office.certified_on)
+      and @office.holds.size >= old @office.holds.size
+      and every index, hold in old @office.holds {
+        hold.answer == :unanswered or @office.holds[index].answer == hold.answer
+      }
+  }
+
+spec fn has_copy(cluster: Cluster, site: Site, document: Int) -> Bool {
+  stage(cluster, site, document) is :stored | :leaving
+}
+
+spec fn is_intact(cluster: Cluster) -> Bool {
+  not has_begun_destruction(cluster) and every document in 0..cluster.office.schedules.size {
+    has_copy(cluster, :working, document)
+      or has_copy(cluster, :archive, document)
+      or has_copy(cluster, :offsite, document)
+  }
+}
+
+spec fn is_due_next(schedule: Schedule, from: Site, to: Site, today: Day) -> Bool {
+  (from == :working and to == :archive and schedule.archive_on <= today)
+    or (from == :archive and to == :offsite and schedule.offsite_on <= today)
+}
+
+// Which holds are released. The methods' claims say that only a reviewer's release changes this.
+spec fn releases(office: Office) -> [Bool] { office.holds.map(hold => hold.is_released) }
+
+// The rules in NOTES.md, for every state that a cluster can reach.
+pub proof fn rules_hold(cluster: Cluster) {
+  // 1. An acknowledged hold preserves the family, from the moment that a repository sends word.
+  claim every hold in cluster.office.holds {
+    if hold.answer is :acknowledged(_) and not hold.is_released { is_intact(cluster) }
+  }
+
+  claim every index, hold in cluster.office.holds {
+    if any site: Site { cluster.sent.has(:report(site, :held(index + 1))) } {
+      hold.answer is not :too_late(_) and (hold.is_released or is_intact(cluster))
+    }
+  }
+
+  // 2. Any member's retention period preserves the family.
+  claim every schedule in cluster.office.schedules {
+    if cluster.today <= schedule.keep_through { is_intact(cluster) }
+  }
+
+  // 3. A certificate means that no copy is left.
+  claim if cluster.office.certified_on is not none {
+    every site: Site {
+      every document: DocumentId { not has_copy(cluster, site, document) }
+    }
+  }
+
+  // 4. Moves lose nothing. A copy is where the office last heard, unless it's due to move on.
+  claim has_begun_destruction(cluster) or is_intact(cluster)
+  claim every document, location in cluster.office.locations {
+    every site: Site {
+      if has_copy(cluster, site, document) and not has_begun_destruction(cluster) {
+        site == location
+          or is_due_next(cluster.office.schedules[document], location, site, cluster.today)
+      }
+    }
+  }
+
+  // 5. No hold is called too late without cause.
+  claim every hold in cluster.office.holds {
+    if hold.answer is :too_late(_) { has_begun_destruction(cluster) }
+  }
+}
 
 pub fn Cluster.new(schedules: [Schedule], today: Day) -> Cluster {
   require schedules.size > 0
+  claim result.office.schedules == schedules and result.today == today
 
   Cluster {
     today,
@@ -35,25 +113,43 @@ pub fn Cluster.repository(self, site: Site) -> read Repository {
 
 // Returns the repositories that really have a copy, whatever the office has heard.
 pub fn Cluster.copies(self, document: DocumentId) -> List<Site> {
+  claim every site: Site { result.has(site) == has_copy(self, site, document) }
+
   Site.all.filter(site => @repository(site).has_copy(document))
 }
 
 pub fn Cluster.destruction_began_on(self) -> Day? {
+  claim (result is not none) == has_begun_destruction(self)
+
   Site.all.filter_map(site => @repository(site).destroyed_on).min()
 }
 
 pub fn Cluster.advance_to(edit self, day: Day) {
   require day >= @today
+  claim identical(self, Cluster { ..old self, today: day })
 
   @today = day
 }
 
-pub fn Cluster.place_hold(edit self) -> HoldNumber { @office.place_hold(@today) }
+pub fn Cluster.place_hold(edit self) -> HoldNumber {
+  claim @today == old @today and result == @office.holds.size
+  claim releases(@office) == releases(old @office) + [false]
 
-pub fn Cluster.release_hold(edit self, number: HoldNumber) { @office.release_hold(number) }
+  @office.place_hold(@today)
+}
+
+pub fn Cluster.release_hold(edit self, number: HoldNumber) {
+  require 1 <= number <= @office.holds.size
+  claim @today == old @today
+  claim releases(@office) == releases(old @office).with_item_at(number - 1, true)
+
+  @office.release_hold(number)
+}
 
 // Has the office write its outstanding requests, and returns them for the network to carry.
 pub fn Cluster.send_requests(edit self) -> List<Message> {
+  claim @today == old @today and @office == old @office
+
   requests = @office.requests(@today)
   @sent.extend(requests)
   requests
@@ -62,6 +158,7 @@ pub fn Cluster.send_requests(edit self) -> List<Message> {
 // Returns how a repository responded, or none if the message was for the office.
 pub fn Cluster.deliver(edit self, message: Message) -> Response? {
   require @sent.has(message)
+  claim @today == old @today and releases(@office) == releases(old @office)
 
   match message {
     :report(from, report) => {

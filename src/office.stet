@@ -42,8 +42,25 @@ pub fn Office.may_dispose(self, today: Day) -> Bool {
     and @holds.all(hold => hold.is_released and hold.answer != :unanswered)
 }
 
+spec fn is_called_for(office: Office, message: Message, today: Day) -> Bool {
+  match message {
+    :request(site, :move(document)) => office.locations.get(document) == site
+      and office.schedules.get(document) is some(schedule)
+      and schedule.is_due_to_leave(site, today)
+    :request(_, :dispose(number)) => number == office.holds.size
+      and office.emptied.size == 0
+      and (every schedule in office.schedules { schedule.keep_through < today })
+      and every hold in office.holds { hold.is_released and hold.answer != :unanswered }
+    :request(_, :purge) => office.emptied.size > 0
+    :request(_, :hold(_)) => true
+    else => false
+  }
+}
+
 // Returns every request that's due and still lacks its report.
 pub fn Office.requests(self, today: Day) -> List<Message> {
+  claim every message in result { is_called_for(self, message, today) }
+
   var requests = List<Message>()
   if not @emptied.is_empty() {
     for site in Site.all {

@@ -28,6 +28,10 @@ pub type Repository {
   pub readonly latest_hold: HoldNumber = 0,
   pub readonly destroyed_on: Day? = none,  // This tombstone is kept forever.
 }
+  // Nothing can put a copy beside a tombstone.
+  claim if @destroyed_on is not none {
+    every stage in @stages { stage == :gone }
+  }
 
 // Every document starts in the working repository.
 pub fn Repository.new(site: Site, document_count: Size) -> Repository {

@@ -1,0 +1,171 @@
+// What holds of a cluster between any two steps, whatever the network does.
+part of cluster
+
+spec fn stage(cluster: Cluster, site: Site, document: Int) -> Stage {
+  match site {
+    :working => cluster.working.stages.get(document) else :gone
+    :archive => cluster.archive.stages.get(document) else :gone
+    :offsite => cluster.offsite.stages.get(document) else :gone
+  }
+}
+
+spec fn has_sent_on(cluster: Cluster, site: Site, document: Int) -> Bool {
+  stage(cluster, site, document) is :leaving | :gone
+}
+
+spec fn is_well_formed(cluster: Cluster) -> Bool {
+  count = cluster.office.schedules.size
+  count > 0
+    and cluster.office.locations.size == count
+    and cluster.working.site == :working
+    and cluster.working.stages.size == count
+    and cluster.archive.site == :archive
+    and cluster.archive.stages.size == count
+    and cluster.offsite.site == :offsite
+    and cluster.offsite.stages.size == count
+}
+
+// These are the only states that a document can be in, until its family is destroyed.
+spec fn is_on_course(cluster: Cluster, document: Int) -> Bool {
+  schedule = cluster.office.schedules.get(document) else return false
+  location = cluster.office.locations.get(document) else return false
+  working = stage(cluster, :working, document)
+  archive = stage(cluster, :archive, document)
+  offsite = stage(cluster, :offsite, document)
+  match location {
+    :working => offsite == :awaited
+      and is_at_or_moving(working, archive, schedule.archive_on <= cluster.today)
+    :archive =>
+      working == :gone and is_at_or_moving(archive, offsite, schedule.offsite_on <= cluster.today)
+    :offsite => working == :gone and archive == :gone and offsite == :stored
+  }
+}
+
+spec fn is_at_or_moving(here: Stage, next: Stage, is_due: Bool) -> Bool {
+  match (here, next) {
+    (:stored, :awaited) => true
+    (:leaving, :awaited) | (:leaving, :stored) | (:gone, :stored) => is_due
+    else => false
+  }
+}
+
+// The latest hold that's known to the last repository that the contract has reached.
+spec fn latest_hold_with_contract(cluster: Cluster) -> Int {
+  if stage(cluster, :offsite, contract) != :awaited { return cluster.offsite.latest_hold }
+  if stage(cluster, :archive, contract) != :awaited { return cluster.archive.latest_hold }
+  cluster.working.latest_hold
+}
+
+// No repository is in charge of the contract, or can come to be, so no hold can be acknowledged.
+spec fn is_decided(cluster: Cluster) -> Bool {
+  stage(cluster, :working, contract) != :stored
+    and stage(cluster, :archive, contract) != :stored
+    and stage(cluster, :offsite, contract) != :stored
+    and (stage(cluster, :working, contract) != :leaving
+      or stage(cluster, :archive, contract) != :awaited)
+    and (stage(cluster, :archive, contract) != :leaving
+      or stage(cluster, :offsite, contract) != :awaited)
+}
+
+spec fn is_cleared_through(cluster: Cluster, number: Int) -> Bool {
+  number <= cluster.office.holds.size and every index, hold in cluster.office.holds {
+    index >= number or (hold.is_released and hold.answer is :acknowledged(_))
+  }
+}
+
+// A hold either travels with the contract, or was released before destruction began.
+spec fn is_honored(cluster: Cluster, number: Int) -> Bool {
+  if has_begun_destruction(cluster) {
+    is_cleared_through(cluster, number)
+  } else {
+    number <= latest_hold_with_contract(cluster)
+  }
+}
+
+spec fn is_justified_transfer(cluster: Cluster, to: Site, document: Int, latest_hold: Int) -> Bool {
+  if has_begun_destruction(cluster) {
+    return document != contract or stage(cluster, to, contract) != :awaited
+  }
+
+  // A repository's latest hold can't change once it has sent the contract on.
+  match to {
+    :working => false
+    :archive => has_sent_on(cluster, :working, document)
+      and latest_hold <= cluster.working.latest_hold
+      and (document != contract or latest_hold == cluster.working.latest_hold)
+    :offsite => has_sent_on(cluster, :archive, document)
+      and (document != contract or latest_hold == cluster.archive.latest_hold)
+  }
+}
+
+spec fn is_justified_move(cluster: Cluster, site: Site, document: Int) -> Bool {
+  schedule = cluster.office.schedules.get(document) else return false
+  location = cluster.office.locations.get(document) else return false
+  match site {
+    :working => schedule.archive_on <= cluster.today
+    :archive => schedule.offsite_on <= cluster.today and location != :working
+    :offsite => false
+  }
+}
+
+spec fn are_repositories_consistent(cluster: Cluster) -> Bool {
+  if has_begun_destruction(cluster) { return has_expired(cluster) and is_decided(cluster) }
+
+  (every document in 0..cluster.office.schedules.size { is_on_course(cluster, document) })
+    and (stage(cluster, :archive, contract) == :awaited
+      or cluster.working.latest_hold <= cluster.archive.latest_hold)
+}
+
+// The office may be behind the repositories, but is never wrong about them.
+spec fn is_office_right(cluster: Cluster) -> Bool {
+  office = cluster.office
+  (every site in office.emptied { has_tombstone(cluster, site) })
+    and (office.certified_on is none or every site: Site { has_tombstone(cluster, site) })
+    and every index, hold in office.holds {
+      match hold.answer {
+        :unanswered => true
+        :acknowledged(_) => is_honored(cluster, index + 1)
+        :too_late(_) => office.emptied.size > 0
+      }
+    }
+}
+
+spec fn is_consistent(cluster: Cluster) -> Bool {
+  is_well_formed(cluster) and are_repositories_consistent(cluster) and is_office_right(cluster)
+}
+
+// What was true when a message was sent, and stays true however long it's delayed.
+spec fn is_justified(cluster: Cluster, message: Message) -> Bool {
+  match message {
+    :request(to, :move(document)) => is_justified_move(cluster, to, document)
+    :request(to, :transfer(document, latest_hold)) =>
+      is_justified_transfer(cluster, to, document, latest_hold)
+    :request(:working, :receipt(document)) => stage(cluster, :archive, document) != :awaited
+    :request(:archive, :receipt(document)) => stage(cluster, :offsite, document) != :awaited
+    :request(:offsite, :receipt(_)) => false
+    :request(_, :hold(_)) => true
+    :request(_, :dispose(number)) => has_expired(cluster) and is_cleared_through(cluster, number)
+    :request(_, :purge) => has_begun_destruction(cluster)
+    :report(from, :moved(document)) => stage(cluster, from, document) == :gone
+    :report(_, :held(number)) => is_honored(cluster, number)
+    :report(from, :destroyed) => has_tombstone(cluster, from)
+  }
+}
+
+spec fn has_tombstone(cluster: Cluster, site: Site) -> Bool {
+  match site {
+    :working => cluster.working.destroyed_on is not none
+    :archive => cluster.archive.destroyed_on is not none
+    :offsite => cluster.offsite.destroyed_on is not none
+  }
+}
+
+spec fn has_begun_destruction(cluster: Cluster) -> Bool {
+  has_tombstone(cluster, :working)
+    or has_tombstone(cluster, :archive)
+    or has_tombstone(cluster, :offsite)
+}
+
+spec fn has_expired(cluster: Cluster) -> Bool {
+  every schedule in cluster.office.schedules { schedule.keep_through < cluster.today }
+}
