@@ -63,8 +63,8 @@ fn Cluster.take_hostile_step(edit self, edit rng: random.Rng) {
   }
 }
 
-test "a hostile network does no harm, and the work is finished once it heals" (seed: u32) {
-  var rng = random.new(seed), cluster = Cluster(schedules, 0)
+fn survive_hostile_run(take rng: random.Rng) {
+  var cluster = Cluster(schedules, 0)
   for _ in 0..rng.below(400) {
     before = cluster
     cluster.take_hostile_step(edit rng)
@@ -84,6 +84,11 @@ test "a hostile network does no harm, and the work is finished once it heals" (s
   cluster.settle()
   for message in cluster.sent.keys() { _ = cluster.deliver(message) }
   expect cluster.office.certified_on is not none and cluster.has_no_copy()
+}
+
+// Few runs have a hold, a move and a disposal order all under way at once, so this takes many.
+test "a hostile network does no harm, and the work is finished once it heals" (seed: u32) {
+  for run in 0..40 { survive_hostile_run(random.stream(seed, run)) }
 }
 
 test "a race is won by whichever reaches the contract first" {
