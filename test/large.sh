@@ -1,0 +1,43 @@
+#!/bin/sh
+# Runs large and long plans through the built program, $PROGRAM.
+set -eu
+
+# 20,000 families on a bad network. Each has a hold within ten days of its disposal order.
+awk 'BEGIN {
+  print "until 2060-01-01\narchive after 6 years\noffsite after 7 years"
+  print "lose 30%\nduplicate 20%\ndelay 1 to 20 days"
+  for (i = 0; i < 20000; i++) {
+    print "contract c" i " signed 2010-01-10 keep 3 years"
+    print "amendment a" i " signed 2010-01-20 keep through 2017-01-14"
+    printf "hold h placed 2017-01-%02d\n", 6 + i % 20
+  }
+}' > plan
+"$PROGRAM" plan > register
+
+# A family whose hold was acknowledged is whole and offsite, and every other is certified as gone.
+awk '
+  $1 ~ /^[ca][0-9]+$/ {
+    family = substr($1, 2)
+    if ($0 ~ / offsite +kept for hold h$/) kept[family]++
+    if ($0 ~ / none +destroyed, certified on /) gone[family]++
+  }
+  $1 == "h" {
+    family = substr($2, 2)
+    raced = $3 > "2017-01-15"
+    if ($4 == "acknowledged" && kept[family] == 2) { if (raced) won++; else early++ }
+    else if ($4 == "TOO" && gone[family] == 2 && raced) lost++
+    else { print "wrong: " $0; wrong++ }
+  }
+  END { exit !(!wrong && early == 10000 && won > 1000 && lost > 1000 && won + lost == 10000) }
+' register
+
+# The whole calendar, with a retry every day and no message ever arriving.
+"$PROGRAM" > register <<PLAN
+until 9999-12-31
+archive after 0 days
+offsite after 0 days
+lose 100%
+retry after 1 day
+contract c signed 0000-01-01 keep 0 days
+PLAN
+grep -q '^c  *working  *awaiting the disposal order$' register
