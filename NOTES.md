@@ -26,3 +26,22 @@ SPEC.md is a short brief. These are the choices that its owner may want to make 
    is never taken back.
 6. Once the network delivers again, every hold is answered, and every move and disposal that's due
    is finished.
+
+## Other rules
+
+- A document starts in the working repository, and always passes through the archive, even if it's
+  already old enough to go offsite.
+- A hold doesn't stop a move.
+- The whole family is known from the start, so an amendment that's yet to be signed already keeps it.
+- A period that would end on a day that its month lacks ends on that month's last day.
+- On one day, holds are placed first, then released, and only then may the office order a disposal.
+- A release takes effect at the office at once. A hold that's released before it's answered is still
+  sent, and the disposal waits for its answer.
+- The register shows what's really in the repositories, so it may show a destruction or a late hold
+  that the office hasn't heard of yet. Acknowledgments and certificates are dated at the office.
+- The register leaves out holds that are placed after its date.
+- A plan is refused if it repeats a setting, a contract's name, or a document's or a hold's name
+  within a family. It's also refused if an amendment is signed before its contract, a retention
+  period ends before the signing, a hold is released before it's placed, or a period runs past 9999.
+- The same plan and seed give the same run. A family's luck depends on the seed and on its position
+  in the plan.
