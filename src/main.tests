@@ -92,3 +92,21 @@ test "a trace tells how an order and a hold chased a moving contract" with scena
     expect output.contains("2020-01-08 acme: office certifies the disposal\n\nRegister on")
   })
 }
+
+test "a trace says why an order was refused, and when a hold overtook the contract" with scenarios {
+  // The archive misses the transfer, so the order and the hold both get there first.
+  input = """
+    until 2030-01-01
+    archive after 1 day
+    offsite after 20 years
+    outage archive from 2020-01-04 through 2020-01-04
+    contract acme signed 2020-01-01 keep 1 day
+    hold h placed 2020-01-04
+    """
+  with_tool(() => {
+    output = run_command("--trace", input: input).stdout
+    expect output.contains("2020-01-05 acme: archive refuses it: the document hasn't arrived\n")
+    expect output.contains("2020-01-06 acme: archive records it, and waits for the contract\n")
+    expect output.contains("acme      archive   kept for hold h\n")
+  })
+}
