@@ -87,4 +87,4 @@ delivers only messages that were really sent is checked on every delivery.
 
 The rest is only tested: that holds are answered, and moves and disposals finish, once the network
 delivers again; reading the plan and working out its dates; placing and releasing holds on the
-plan's days; the network's rates; and the wording of the register and the trace.
+plan's days; the network's rates; and writing the register and the trace.
