@@ -3,13 +3,44 @@ import ./office { Answer }
 import ./protocol { Request }
 
 // The amendment moves later than the contract, and is kept longer.
-const schedules = [
+const two_documents = [
   Schedule { archive_on: 1, offsite_on: 3, keep_through: 1 },
   Schedule { archive_on: 2, offsite_on: 5, keep_through: 3 },
 ]
 
-fn Cluster.has_every_document(self) -> Bool { [0, 1].all(id => not @copies(id).is_empty()) }
-fn Cluster.has_no_copy(self) -> Bool { [0, 1].all(id => @copies(id).is_empty()) }
+// No move or retention period in these tests is later than this.
+const last_date = 8
+
+// The dates are in any order, and often tie.
+fn random_schedules(edit rng: random.Rng) -> List<Schedule> {
+  var schedules = List<Schedule>()
+  for _ in 0..rng.between(1, 5) {
+    schedules.push(Schedule {
+      archive_on: rng.between(0, last_date),
+      offsite_on: rng.between(0, last_date),
+      keep_through: rng.between(0, last_date),
+    })
+  }
+
+  schedules
+}
+
+fn Cluster.all_copies(self) -> List<List<Site>> {
+  List.filled_by(@office.schedules.size, id => @copies(id))
+}
+
+fn Cluster.has_every_document(self) -> Bool { @all_copies().all(sites => not sites.is_empty()) }
+fn Cluster.has_no_copy(self) -> Bool { @all_copies().all(sites => sites.is_empty()) }
+
+fn Cluster.is_kept(self) -> Bool {
+  @office.schedules.any(schedule => @today <= schedule.keep_through)
+    or @office.holds.any(hold => hold.answer is :acknowledged(_) and not hold.is_released)
+}
+
+fn site_by_age(schedule: Schedule, today: Day) -> Site {
+  if today < schedule.archive_on { return :working }
+  if today < schedule.offsite_on { :archive } else { :offsite }
+}
 
 // Delivers each request, and each reply to it, until the office has nothing left to ask.
 fn Cluster.settle(edit self) {
@@ -25,7 +56,7 @@ fn Cluster.settle(edit self) {
 
 // The rules in NOTES.md, for one step.
 fn expect_no_harm(before: Cluster, after: Cluster) {
-  if after.today <= 3 { expect after.has_every_document() }
+  if after.is_kept() { expect after.has_every_document() }
   if after.office.certified_on is not none { expect after.has_no_copy() }
   if before.office.certified_on is some(day) { expect after.office.certified_on == day }
 
@@ -34,10 +65,6 @@ fn expect_no_harm(before: Cluster, after: Cluster) {
   }
 
   for hold in after.office.holds {
-    if hold.answer is :acknowledged(_) and not hold.is_released {
-      expect after.has_every_document()
-    }
-
     if hold.answer is :too_late(_) {
       expect Site.all.any(site => after.repository(site).destroyed_on is not none)
     }
@@ -63,7 +90,20 @@ fn Cluster.take_hostile_step(edit self, edit rng: random.Rng) {
   }
 }
 
-fn survive_hostile_run(take rng: random.Rng) {
+// Rule 6, for a network that has healed.
+fn expect_to_finish(edit cluster: Cluster) {
+  cluster.settle()
+  expect cluster.office.holds.all(hold => hold.answer != :unanswered)
+  if cluster.is_kept() {
+    for id, schedule in cluster.office.schedules {
+      expect cluster.copies(id) == [site_by_age(schedule, cluster.today)]
+    }
+  } else {
+    expect cluster.office.certified_on is not none and cluster.has_no_copy()
+  }
+}
+
+fn survive_hostile_run(schedules: [Schedule], take rng: random.Rng) {
   var cluster = Cluster(schedules, 0)
   for _ in 0..rng.below(400) {
     before = cluster
@@ -71,14 +111,11 @@ fn survive_hostile_run(take rng: random.Rng) {
     expect_no_harm(before, cluster)
   }
 
-  cluster.advance_to(cluster.today + 5)
-  cluster.settle()
-  expect cluster.office.holds.all(hold => hold.answer != :unanswered)
-  if cluster.office.holds.any(hold => hold.answer is :acknowledged(_) and not hold.is_released) {
-    expect cluster.copies(0) == [:offsite] and cluster.copies(1) == [:offsite]
-  } else {
-    expect cluster.office.certified_on is not none
-  }
+  // The network may heal at once, or only when everything has come due.
+  var healed_at_once = copy cluster
+  expect_to_finish(edit healed_at_once)
+  cluster.advance_to(cluster.today + last_date + 1)
+  expect_to_finish(edit cluster)
 
   for number in 1..=cluster.office.holds.size { cluster.release_hold(number) }
   cluster.settle()
@@ -88,12 +125,20 @@ fn survive_hostile_run(take rng: random.Rng) {
 
 // Few runs have a hold, a move and a disposal order all under way at once, so this takes many.
 test "a hostile network does no harm, and the work is finished once it heals" (seed: u32) {
-  for run in 0..40 { survive_hostile_run(random.stream(seed, run)) }
+  for run in 0..40 { survive_hostile_run(two_documents, random.stream(seed, run)) }
+}
+
+test "the same goes for a family of any size and dates" (seed: u32) {
+  for run in 0..20 {
+    var rng = random.stream(seed, run)
+    schedules = random_schedules(edit rng)
+    survive_hostile_run(schedules, rng)
+  }
 }
 
 test "a race is won by whichever reaches the contract first" {
   hold_wins = each(true, false)
-  var cluster = Cluster(schedules, 4)
+  var cluster = Cluster(two_documents, 4)
   _ = cluster.send_requests()
   _ = cluster.place_hold()
   _ = cluster.send_requests()
