@@ -28,6 +28,33 @@ pub type Cluster {
       }
   }
 
+  // Once destruction has begun, its date is fixed, and no more holds are acknowledged. That's what
+  // lets the register call a hold too late before the office has heard.
+  claim every method {
+    every day: Day {
+      if began_destruction_on(old self, day) { began_destruction_on(self, day) }
+    }
+  }
+
+  claim every method {
+    if has_begun_destruction(old self) {
+      every index, hold in @office.holds {
+        hold.answer is not :acknowledged(_) or (old @office.holds).get(index)?.answer == hold.answer
+      }
+    }
+  }
+
+// The day of the first tombstone.
+pub spec fn began_destruction_on(cluster: Cluster, day: Day) -> Bool {
+  working = cluster.working.destroyed_on
+  archive = cluster.archive.destroyed_on
+  offsite = cluster.offsite.destroyed_on
+  (working == day or archive == day or offsite == day)
+    and (working else day) >= day
+    and (archive else day) >= day
+    and (offsite else day) >= day
+}
+
 spec fn has_copy(cluster: Cluster, site: Site, document: Int) -> Bool {
   stage(cluster, site, document) is :stored | :leaving
 }
@@ -88,6 +115,13 @@ pub proof fn rules_hold(cluster: Cluster) {
   claim every hold in cluster.office.holds {
     if hold.answer is :too_late(_) { has_begun_destruction(cluster) }
   }
+
+  // No repository has acknowledged a hold that's unanswered when destruction has begun.
+  claim every index, hold in cluster.office.holds {
+    if hold.answer == :unanswered and has_begun_destruction(cluster) {
+      every site: Site { not cluster.sent.has(:report(site, :held(index + 1))) }
+    }
+  }
 }
 
 pub fn Cluster.new(schedules: [Schedule], today: Day) -> Cluster {
@@ -120,6 +154,7 @@ pub fn Cluster.copies(self, document: DocumentId) -> List<Site> {
 
 pub fn Cluster.destruction_began_on(self) -> Day? {
   claim (result is not none) == has_begun_destruction(self)
+  claim if result is some(day) { began_destruction_on(self, day) and day <= @today }
 
   Site.all.filter_map(site => @repository(site).destroyed_on).min()
 }

@@ -37,6 +37,10 @@ fn Cluster.is_kept(self) -> Bool {
     or @office.holds.any(hold => hold.answer is :acknowledged(_) and not hold.is_released)
 }
 
+fn Cluster.acknowledged_count(self) -> Int {
+  @office.holds.count(hold => hold.answer is :acknowledged(_))
+}
+
 fn site_by_age(schedule: Schedule, today: Day) -> Site {
   if today < schedule.archive_on { return :working }
   if today < schedule.offsite_on { :archive } else { :offsite }
@@ -62,6 +66,11 @@ fn expect_no_harm(before: Cluster, after: Cluster) {
 
   for index, hold in before.office.holds {
     if hold.answer != :unanswered { expect after.office.holds[index].answer == hold.answer }
+  }
+
+  if before.destruction_began_on() is some(day) {
+    expect after.destruction_began_on() == day
+    expect after.acknowledged_count() == before.acknowledged_count()
   }
 
   for hold in after.office.holds {

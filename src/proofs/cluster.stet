@@ -23,6 +23,9 @@ spec fn is_well_formed(cluster: Cluster) -> Bool {
     and cluster.archive.stages.size == count
     and cluster.offsite.site == :offsite
     and cluster.offsite.stages.size == count
+    and (cluster.working.destroyed_on else cluster.today) <= cluster.today
+    and (cluster.archive.destroyed_on else cluster.today) <= cluster.today
+    and (cluster.offsite.destroyed_on else cluster.today) <= cluster.today
 }
 
 // These are the only states that a document can be in, until its family is destroyed.
