@@ -59,7 +59,7 @@ spec fn has_copy(cluster: Cluster, site: Site, document: Int) -> Bool {
   stage(cluster, site, document) is :stored | :leaving
 }
 
-spec fn is_intact(cluster: Cluster) -> Bool {
+pub spec fn is_intact(cluster: Cluster) -> Bool {
   not has_begun_destruction(cluster) and every document in 0..cluster.office.schedules.size {
     has_copy(cluster, :working, document)
       or has_copy(cluster, :archive, document)
@@ -73,7 +73,7 @@ spec fn is_due_next(schedule: Schedule, from: Site, to: Site, today: Day) -> Boo
 }
 
 // Which holds are released. The methods' claims say that only a reviewer's release changes this.
-spec fn releases(office: Office) -> [Bool] { office.holds.map(hold => hold.is_released) }
+pub spec fn releases(office: Office) -> [Bool] { office.holds.map(hold => hold.is_released) }
 
 // The rules in NOTES.md, for every state that a cluster can reach.
 pub proof fn rules_hold(cluster: Cluster) {
@@ -127,6 +127,7 @@ pub proof fn rules_hold(cluster: Cluster) {
 pub fn Cluster.new(schedules: [Schedule], today: Day) -> Cluster {
   require schedules.size > 0
   claim result.office.schedules == schedules and result.today == today
+  claim result.office.holds.size == 0
 
   Cluster {
     today,

@@ -12,6 +12,12 @@ pub data PlannedHold { name: Text, placed: Day, released: Day? }
 pub data Family { documents: List<Document>, holds: List<PlannedHold> = [] }
   where documents.size > 0
 
+pub spec fn has_holds_in_order(family: Family) -> Bool {
+  every later, hold in family.holds {
+    every earlier in 0..later { family.holds[earlier].placed <= hold.placed }
+  }
+}
+
 pub fn Family.name(self) -> Str { @documents[contract].name }
 
 pub data Plan { until: Day, conditions: Conditions, retry_after: Days, families: List<Family> }
@@ -40,6 +46,10 @@ type Draft {
 }
 
 pub fn parse(contents: [u8]) -> Plan {
+  claim if succeeds {
+    every family in result.families { has_holds_in_order(family) }
+  }
+
   text = contents.utf8() else fail Mistake { line: none, message: "the plan isn't UTF-8" }
   var draft = Draft {}
   for index, line in text.trim_prefix("\u{feff}").lines() {

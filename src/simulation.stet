@@ -1,11 +1,13 @@
 // Takes one family through the calendar, skipping the days on which nothing happens.
 import random
-import ./cluster { Cluster }
+import ./cluster { Cluster, is_intact }
 import ./network { Conditions, Network }
-import ./plan { Family, Plan }
+import ./plan { Family, Plan, PlannedHold, has_holds_in_order }
 import ./protocol { Day, HoldNumber, Message, Site }
 import ./repository { Refusal }
 import ./retries { Retries }
+
+part proofs/simulation
 
 // What an onlooker sees of a run.
 pub type Event =
@@ -23,16 +25,31 @@ type Appointment = place_hold | release_hold(HoldNumber) | period_ends
 
 // Returns the family's appointments by date. On one day, holds are placed before any is released.
 fn appointments(family: Family) -> List<(Day, Appointment)> {
+  claim is_calendar_of(result, family)
+
   var all = List<(Day, Appointment)>()
-  for hold in family.holds { all.push((hold.placed, :place_hold)) }
+  for hold in family.holds {
+    invariant every entry in all { is_planned(entry, family) }
+
+    all.push((hold.placed, :place_hold))
+  }
 
   for index, hold in family.holds {
+    invariant every entry in all { is_planned(entry, family) }
+    invariant has_releases(all, family, index)
+
     if hold.released is some(day) { all.push((day, :release_hold(index + 1))) }
   }
 
   for document in family.documents {
+    invariant every entry in all { is_planned(entry, family) }
+    invariant has_releases(all, family, family.holds.size)
+
     schedule = document.schedule
     for day in [schedule.archive_on, schedule.offsite_on, schedule.keep_through + 1] {
+      invariant every entry in all { is_planned(entry, family) }
+      invariant has_releases(all, family, family.holds.size)
+
       all.push((day, :period_ends))
     }
   }
@@ -41,7 +58,26 @@ fn appointments(family: Family) -> List<(Day, Appointment)> {
   all
 }
 
+pub spec fn is_released_by(hold: PlannedHold, day: Day) -> Bool {
+  hold.released is some(released) and released <= day
+}
+
+// The office has the plan's dates, and just the holds that the plan has placed and released so far.
+pub spec fn follows_plan(cluster: Cluster, family: Family) -> Bool {
+  office = cluster.office
+  office.schedules.size == family.documents.size
+    and (every id, document in family.documents { office.schedules[id] == document.schedule })
+    and office.holds.size <= family.holds.size
+    and (every index, planned in family.holds {
+      (index < office.holds.size) == (planned.placed <= cluster.today)
+    })
+    and every index, hold in office.holds {
+      hold.is_released == is_released_by(family.holds[index], cluster.today)
+    }
+}
+
 type Simulation {
+  family: read Family,
   conditions: read Conditions,
   cluster: Cluster,
   network: Network,
@@ -49,6 +85,8 @@ type Simulation {
   calendar: List<(Day, Appointment)>,
   kept: Size = 0,  // How many of the calendar's appointments are past.
 }
+  claim has_holds_in_order(@family) and is_calendar_of(@calendar, @family)
+  claim has_kept(@cluster, @family, @calendar, @kept)
 
 // Returns the nodes as they are at the end of the plan's last day.
 pub fn run<E>(
@@ -57,9 +95,28 @@ pub fn run<E>(
   take rng: random.Rng,
   observe: fn(Day, Event) fails E,
 ) -> Cluster {
+  proved require has_holds_in_order(family)
+  claim if succeeds { result.today == plan.until and follows_plan(result, family) }
+
+  // Rules 1 and 2, in the plan's terms.
+  claim if succeeds {
+    every index, hold in result.office.holds {
+      if hold.answer is :acknowledged(_) and not is_released_by(family.holds[index], plan.until) {
+        is_intact(result)
+      }
+    }
+  }
+
+  claim if succeeds {
+    every document in family.documents {
+      if plan.until <= document.schedule.keep_through { is_intact(result) }
+    }
+  }
+
   calendar = appointments(family)
   first_day = min(calendar[0].0, plan.until)
   var simulation = Simulation {
+    family,
     conditions: plan.conditions,
     cluster: Cluster(family.documents.map(document => document.schedule), first_day),
     network: Network(plan.conditions, rng),
@@ -72,16 +129,24 @@ pub fn run<E>(
   }
 
   simulation.cluster.advance_to(plan.until)
+  proof keeping_follows_plan(simulation.cluster, family, simulation.calendar, simulation.kept)
+  proof cluster.rules_hold(simulation.cluster)
   simulation.cluster
 }
 
 fn Simulation.next_busy_day(self) -> Day? {
+  claim if @calendar.get(@kept) is some((next, _)) { result is some(day) and day <= next }
+
   next_appointment = @calendar.get(@kept).map(((day, _)) => day)
   [next_appointment, @network.next_arrival(), @retries.next_due()].filter_map(day => day).min()
 }
 
 // The office writes last, so it never orders a disposal on the day that a hold is placed.
 fn Simulation.live<E>(edit self, today: Day, observe: fn(Event) fails E) {
+  proved require @kept >= @calendar.size or today <= @calendar[@kept].0
+  claim @family == old @family
+  claim before Cluster.send_requests(sender) { follows_plan(sender, old @family) }
+
   @cluster.advance_to(today)
   while @calendar.get(@kept) is some((day, appointment)) and day == today {
     @kept += 1
@@ -99,12 +164,16 @@ fn Simulation.live<E>(edit self, today: Day, observe: fn(Event) fails E) {
 
   if @cluster.office.certified_on == today { observe(:certified) }
 
+  proof keeping_follows_plan(@cluster, @family, @calendar, @kept)
   for request in @retries.pick(@cluster.send_requests(), today) {
     observe(:posted(none, request, @network.post(request, today)))
   }
 }
 
 fn Simulation.deliver<E>(edit self, message: Message, observe: fn(Event) fails E) {
+  claim @family == old @family and @kept == old @kept and @calendar == old @calendar
+  claim @cluster.today == old @cluster.today
+
   today = @cluster.today
   if message is :request(site, _) and @conditions.is_down(site, today) {
     return observe(:missed(message))

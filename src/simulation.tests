@@ -95,3 +95,17 @@ test "a close race goes both ways, and the answer always matches what happened" 
 
   expect 20 < wins < 80
 }
+
+test "releasing one hold leaves the others standing" {
+  released = each(0..3)
+  var lines = ""
+  for index in 0..3 {
+    ending = if index == released { " released 2022-01-01" } else { "" }
+    lines.add("hold h{index} placed 2020-0{index + 1}-01{ending}\n")
+  }
+
+  cluster = run_until("2029-01-01", lines)
+  expect cluster.office.holds.map(hold => hold.is_released)
+    == List.filled_by(3, index => index == released)
+  expect cluster.copies(0) == [:archive] and cluster.copies(1) == [:archive]
+}
