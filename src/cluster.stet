@@ -44,6 +44,12 @@ pub type Cluster {
     }
   }
 
+pub spec fn has_begun_destruction(cluster: Cluster) -> Bool {
+  has_tombstone(cluster, :working)
+    or has_tombstone(cluster, :archive)
+    or has_tombstone(cluster, :offsite)
+}
+
 // The day of the first tombstone.
 pub spec fn began_destruction_on(cluster: Cluster, day: Day) -> Bool {
   working = cluster.working.destroyed_on
@@ -55,7 +61,7 @@ pub spec fn began_destruction_on(cluster: Cluster, day: Day) -> Bool {
     and (offsite else day) >= day
 }
 
-spec fn has_copy(cluster: Cluster, site: Site, document: Int) -> Bool {
+pub spec fn has_copy(cluster: Cluster, site: Site, document: Int) -> Bool {
   stage(cluster, site, document) is :stored | :leaving
 }
 

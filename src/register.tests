@@ -1,5 +1,4 @@
 import random
-import ./simulation
 
 // Returns the register's rows, with " | " between their cells. Disposal is due on 2021-01-02.
 fn rows_on(date: Str, more_lines: Str = "") -> List<Text> {
@@ -63,4 +62,22 @@ test "a late hold is shown as soon as it has lost, and is never a reason for kee
   rows = rows_on(each("2021-01-03", "2021-01-04", "2030-01-01"), "hold h placed 2021-01-03")
   expect rows[2] == "h | acme | 2021-01-03 | TOO LATE: destruction began on 2021-01-03"
   expect not rows[1].contains("kept")
+}
+
+test "only the holds that stand are given as reasons, each by its own name" {
+  holds = """
+    hold first placed 2020-01-01
+    hold second placed 2020-02-01 released 2020-03-01
+    hold third placed 2020-04-01
+    hold fourth placed 2020-05-01 released 2020-06-01
+    """
+  expect rows_on("2022-01-01", holds)[0] == "acme | archive | kept for hold first; hold third"
+}
+
+test "the member that's kept longest is the reason, whenever it was signed" {
+  expect rows_on("2020-12-31", "amendment term signed 2020-07-01 keep 1 month") == [
+    "acme | archive | kept for retention of price through 2021-01-01",
+    "  price | working | kept for retention through 2021-01-01",
+    "  term | working | kept for retention of price through 2021-01-01",
+  ]
 }

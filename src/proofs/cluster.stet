@@ -123,7 +123,10 @@ spec fn are_repositories_consistent(cluster: Cluster) -> Bool {
 spec fn is_office_right(cluster: Cluster) -> Bool {
   office = cluster.office
   (every site in office.emptied { has_tombstone(cluster, site) })
-    and (office.certified_on is none or every site: Site { has_tombstone(cluster, site) })
+    and (office.certified_on is not none)
+      == (office.emptied.has(:working)
+        and office.emptied.has(:archive)
+        and office.emptied.has(:offsite))
     and every index, hold in office.holds {
       match hold.answer {
         :unanswered => true
@@ -161,12 +164,6 @@ spec fn has_tombstone(cluster: Cluster, site: Site) -> Bool {
     :archive => cluster.archive.destroyed_on is not none
     :offsite => cluster.offsite.destroyed_on is not none
   }
-}
-
-spec fn has_begun_destruction(cluster: Cluster) -> Bool {
-  has_tombstone(cluster, :working)
-    or has_tombstone(cluster, :archive)
-    or has_tombstone(cluster, :offsite)
 }
 
 spec fn has_expired(cluster: Cluster) -> Bool {
