@@ -1,5 +1,8 @@
 // These tests run the real main on a simulated machine.
 import server/scenarios { CommandResult, run_command }
+import ./auditor
+import ./protocol { Day }
+import ./samples { Sample }
 
 const example: Str = embed "../examples/department.plan"
 const example_register: Str = embed "../examples/department.register"
@@ -108,5 +111,25 @@ test "a trace says why an order was refused, and when a hold overtook the contra
     expect output.contains("2020-01-05 acme: archive refuses it: the document hasn't arrived\n")
     expect output.contains("2020-01-06 acme: archive records it, and waits for the contract\n")
     expect output.contains("acme      archive   kept for hold h\n")
+  })
+}
+
+// Runs the sample, checks its register against the model's, and returns its trace.
+fn audited_trace(sample: Sample, until: Day) -> Text {
+  output = run_command("--trace", input: sample.plan(until))
+  expect output.exit_code == 0
+  at = output.stdout.find_bytes("\nRegister on") else panic("there's no register")
+  trace = output.stdout[..at]
+  register = output.stdout[at + 1..].lines().map(line => line.words().list().join(" "))
+  expect register == auditor.expected_register(sample, trace, until)
+  trace
+}
+
+test "on any day, the register agrees with the plan and the trace" (seed: u32) with scenarios {
+  var rng = random.new(seed)
+  sample = Sample(edit rng)
+  dates = [rng.below(20) - 2, 18 + rng.below(15), 33 + rng.below(40)]
+  with_tool(() => {
+    for offset in dates { _ = audited_trace(sample, samples.first_day + offset) }
   })
 }

@@ -1,0 +1,144 @@
+// A slow, plain model of the register. It reads only a sample's facts and the printed trace, so it
+// shares nothing with the plan's parser, the nodes or the findings.
+import ./dates
+import ./protocol { Day }
+import ./samples { Dispute, File, Paper, Sample }
+
+const sites: List<Text> = ["working", "archive", "offsite"]
+
+// One family's part of the trace.
+pub type Story { file: File, until: Day, lines: List<(Day, Text)> }
+
+pub fn Story.new(file: File, trace: Str, until: Day) -> Story {
+  var lines = List<(Day, Text)>()
+  for line in trace.lines() {
+    if line.cut_text(" {file.name()}: ") is (date, some(event)) {
+      lines.push((dates.parse(date) else panic("a line begins with its date"), event))
+    }
+  }
+
+  Story { file, until, lines }
+}
+
+fn Story.days_of(self, event: Str) -> List<Day> {
+  @lines.filter(((_, line)) => line.starts_with(event)).map(((day, _)) => day)
+}
+
+fn Story.day_of(self, event: Str) -> Day? { @days_of(event).min() }
+fn Story.has(self, event: Str) -> Bool { @day_of(event) is not none }
+
+fn destroyed_at(site: Str) -> Text { "word that the family is destroyed at {site}" }
+
+fn Story.destruction_began(self) -> Day? {
+  sites.filter_map(site => @day_of("{site} sends office {destroyed_at(site)}")).min()
+}
+
+fn Story.acknowledged(self, dispute: Dispute) -> Day? {
+  @day_of("office gets an acknowledgment of hold {dispute.name}")
+}
+
+fn Story.placed_disputes(self) -> List<Dispute> {
+  @file.disputes.filter(dispute => dispute.placed <= @until).sorted_by(dispute => dispute.placed)
+}
+
+fn Story.has_copy(self, at: Int, paper: Paper) -> Bool {
+  site = sites[at]
+  (at == 0 or @has("{site} sends {sites[at - 1]} a receipt for {paper.name}"))
+    and not @has("{site} sends office word that {paper.name} has left {site}")
+    and not @has("{site} sends office {destroyed_at(site)}")
+}
+
+fn Story.location(self, paper: Paper) -> Text {
+  holders = [0, 1, 2].filter(at => @has_copy(at, paper))
+  first = holders.first() else return "none"
+  names = holders.map(at => sites[at]).join(" and ")
+  is_moving = first < 2 and @has("{sites[first]} sends {sites[first + 1]} a copy of {paper.name}")
+  if is_moving and @destruction_began() is none {
+    "{names} (moving to {sites[first + 1]})"
+  } else {
+    names
+  }
+}
+
+fn Story.reasons(self, paper: Paper) -> List<Text> {
+  var reasons = List<Text>()
+  for dispute in @placed_disputes() {
+    if @acknowledged(dispute) is none {
+      reasons.push("hold {dispute.name} (not yet acknowledged)")
+    } else if not dispute.is_released_by(@until) {
+      reasons.push("hold {dispute.name}")
+    }
+  }
+
+  if @until <= paper.keep_through {
+    reasons.push("retention through {dates.format(paper.keep_through)}")
+  }
+
+  end = @file.keep_through()
+  if @until <= end
+      and paper.keep_through != end
+      and @file.papers.first_where(other => other.keep_through == end) is some(longest) {
+    reasons.push("retention of {longest.name} through {dates.format(end)}")
+  }
+
+  reasons
+}
+
+fn Story.status(self, paper: Paper) -> Text {
+  began = @destruction_began() else {
+    reasons = @reasons(paper)
+    if reasons.is_empty() { return "awaiting the disposal order" }
+    return "kept for {reasons.join("; ")}"
+  }
+
+  if @location(paper) != "none" {
+    return "awaiting destruction, which began on {dates.format(began)}"
+  }
+
+  silent = sites.filter(site => not @has("office gets {destroyed_at(site)}"))
+  if not silent.is_empty() {
+    return "destroyed, not certified: no report from {silent.join(", ")}"
+  }
+
+  last_report = sites.filter_map(site => @day_of("office gets {destroyed_at(site)}")).max() else 0
+  expect @days_of("office certifies the disposal") == [last_report]
+  "destroyed, certified on {dates.format(last_report)}"
+}
+
+fn Story.document_row(self, paper: Paper) -> Text {
+  if @until < paper.signed {
+    return "{paper.name} - to be signed on {dates.format(paper.signed)}"
+  }
+
+  "{paper.name} {@location(paper)} {@status(paper)}"
+}
+
+fn Story.hold_row(self, dispute: Dispute) -> Text {
+  var row = "{dispute.name} {@file.name()} {dates.format(dispute.placed)} "
+  row.add(match (@acknowledged(dispute), @destruction_began()) {
+    (some(day), _) => "acknowledged on {dates.format(day)}"
+    (none, some(day)) => "TOO LATE: destruction began on {dates.format(day)}"
+    (none, none) => "not yet acknowledged"
+  })
+
+  if dispute.released is some(day) and day <= @until {
+    row.add(", released on {dates.format(day)}")
+  }
+
+  row
+}
+
+// Returns the register's lines, with a single space between words.
+pub fn expected_register(sample: Sample, trace: Str, until: Day) -> List<Text> {
+  var documents = List<Text>(), holds = List<Text>()
+  for file in sample.files {
+    story = Story(file, trace, until)
+    for paper in file.papers { documents.push(story.document_row(paper)) }
+    for dispute in story.placed_disputes() { holds.push(story.hold_row(dispute)) }
+  }
+
+  var lines: List<Text> = ["Register on {dates.format(until)}", "", "DOCUMENT LOCATION STATUS"]
+  lines.append(documents)
+  if not holds.is_empty() { lines += ["", "HOLD FAMILY PLACED OUTCOME"] }
+  lines + holds
+}

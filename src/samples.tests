@@ -1,0 +1,93 @@
+// Random plans, as the facts that a reviewer has in mind and as the text that they'd write. All of
+// the dates fall within a few weeks, so that they often tie and holds often race disposals.
+import random
+import ./dates
+import ./protocol { Day, Site }
+
+pub const first_day: Day = 18_262  // 2020-01-01
+
+pub data Paper { name: Text, signed: Day, keep_through: Day }
+pub data Dispute { name: Text, placed: Day, released: Day? }
+
+// The contract is the first paper. The disputes are in no order.
+pub data File { papers: List<Paper>, disputes: List<Dispute> }
+
+pub fn File.name(self) -> Str { @papers[0].name }
+pub fn File.keep_through(self) -> Day { @papers.map(paper => paper.keep_through).max() else 0 }
+
+pub fn Dispute.is_released_by(self, day: Day) -> Bool {
+  @released is some(released) and released <= day
+}
+
+pub data Sample {
+  archive_after: Int,
+  offsite_after: Int,
+  retry_after: Int,
+  network: Text,
+  files: List<File>,
+}
+
+pub fn Sample.new(edit rng: random.Rng) -> Sample {
+  var files = List<File>()
+  for number in 0..8 { files.push(random_file(number, edit rng)) }
+
+  Sample {
+    archive_after: rng.below(20),
+    offsite_after: rng.below(30),
+    retry_after: rng.between(1, 7),
+    network: random_network(edit rng),
+    files,
+  }
+}
+
+// No name begins with another, so a line of the trace can be found by how it begins.
+fn random_file(number: Int, edit rng: random.Rng) -> File {
+  var papers = List<Paper>(), disputes = List<Dispute>()
+  start = first_day + rng.below(10)
+  for index in 0..rng.between(1, 4) {
+    signed = if index == 0 { start } else { start + rng.below(10) }
+    papers.push(Paper { name: "d{number}{index}", signed, keep_through: signed + rng.below(15) })
+  }
+
+  for index in 0..rng.below(4) {
+    placed = first_day + rng.below(40)
+    released: Day? = if rng.below(4) == 0 { none } else { placed + rng.below(12) }
+    disputes.push(Dispute { name: "h{index}", placed, released })
+  }
+
+  File { papers, disputes }
+}
+
+fn random_network(edit rng: random.Rng) -> Text {
+  var lines = "lose {rng.below(3) * 20}%\nduplicate {rng.below(3) * 25}%\n"
+  lines.add("delay 1 to {rng.between(1, 6)} days\n")
+  for site in Site.all {
+    from = first_day + rng.below(40)
+    through = from + rng.below(15)
+    if rng.below(2) == 0 {
+      lines.add("outage {site.name} from {dates.format(from)} through {dates.format(through)}\n")
+    }
+  }
+
+  lines
+}
+
+pub fn Sample.plan(self, until: Day) -> Text {
+  var lines = "until {dates.format(until)}\nretry after {@retry_after} days\n{@network}"
+  lines.add("archive after {@archive_after} days\noffsite after {@offsite_after} days\n")
+  for file in @files {
+    for index, paper in file.papers {
+      kind = if index == 0 { "contract" } else { "amendment" }
+      period = "{paper.keep_through - paper.signed} days"
+      lines.add("{kind} {paper.name} signed {dates.format(paper.signed)} keep {period}\n")
+    }
+
+    for dispute in file.disputes {
+      lines.add("hold {dispute.name} placed {dates.format(dispute.placed)}")
+      if dispute.released is some(day) { lines.add(" released {dates.format(day)}") }
+      lines.add("\n")
+    }
+  }
+
+  lines
+}
