@@ -142,3 +142,84 @@ pub fn expected_register(sample: Sample, trace: Str, until: Day) -> List<Text> {
   if not holds.is_empty() { lines += ["", "HOLD FAMILY PLACED OUTCOME"] }
   lines + holds
 }
+
+fn is_by(event: Day?, day: Day) -> Bool { event is some(happened) and happened <= day }
+
+// The office sends a request on the day that it comes due, again whenever `retry_after` days have
+// passed, and never when it isn't due. `to` is the repositories that it may be sent to.
+fn Story.expect_request(self, to: [Text], what: Str, retry_after: Int, is_due: fn(Day) -> Bool) {
+  sent = to.flat_map(site => @days_of("office sends {site} {what}"))
+  expect sent.all(day => is_due(day))
+  for day in samples.first_day..=@until {
+    wait = if is_due(day - 1) { retry_after } else { 1 }
+    if is_due(day) { expect sent.any(each => day - wait < each <= day) }
+  }
+}
+
+// Reviewers and the office do each thing on the day that they should.
+pub fn Story.expect_punctuality(self, sample: Sample) {
+  emptied = sites.map(site => @day_of("office gets {destroyed_at(site)}"))
+  news = emptied.filter_map(day => day).min()
+  for at, site in sites {
+    @expect_request([site], "the order to purge", sample.retry_after, day => {
+      is_by(news, day) and not is_by(emptied[at], day)
+    })
+  }
+
+  for paper in @file.papers {
+    order = "the order to move {paper.name}"
+    archived = @day_of("office gets word that {paper.name} has left working")
+    offsite = @day_of("office gets word that {paper.name} has left archive")
+    @expect_request(["working"], order, sample.retry_after, day => {
+      paper.signed + sample.archive_after <= day and not (is_by(archived, day) or is_by(news, day))
+    })
+
+    @expect_request(["archive"], order, sample.retry_after, day => {
+      paper.signed + sample.offsite_after <= day
+        and is_by(archived, day)
+        and not (is_by(offsite, day) or is_by(news, day))
+    })
+  }
+
+  answers = @file.disputes.map(dispute => @acknowledged(dispute))
+  for index, dispute in @file.disputes {
+    expect @days_of("a reviewer places hold {dispute.name}")
+      == [dispute.placed].filter(day => day <= @until)
+    expect @days_of("a reviewer releases hold {dispute.name}")
+      == [dispute.released].filter_map(day => day).filter(day => day <= @until)
+    @expect_request(sites, "hold {dispute.name}", sample.retry_after, day => {
+      dispute.placed <= day and not (is_by(answers[index], day) or is_by(news, day))
+    })
+  }
+
+  end = @file.keep_through()
+  @expect_request(sites, "the disposal order", sample.retry_after, day => {
+    end < day and not is_by(news, day) and every index, dispute in @file.disputes {
+      day < dispute.placed or (dispute.is_released_by(day) and is_by(answers[index], day))
+    }
+  })
+}
+
+// Rule 6, for a story that has gone on long after the plan's last date.
+pub fn Story.expect_finished(self) {
+  is_held = @file.disputes.any(dispute => {
+    dispute.released is none and @acknowledged(dispute) is not none
+  })
+
+  expect @has("office certifies the disposal") != is_held
+  for paper in @file.papers {
+    expect @location(paper) == if is_held { "offsite" } else { "none" }
+  }
+
+  // A hold can only lose to an order that was written before it was placed.
+  first_order = sites.filter_map(site => @day_of("office sends {site} the disposal order")).min()
+  for dispute in @file.disputes {
+    if @acknowledged(dispute) is none {
+      expect not is_held and is_by(first_order, dispute.placed - 1)
+    }
+  }
+}
+
+pub fn Story.is_start_of(self, longer: Story) -> Bool {
+  @lines == longer.lines.filter(((day, _)) => day <= @until)
+}

@@ -1,6 +1,6 @@
 // These tests run the real main on a simulated machine.
 import server/scenarios { CommandResult, run_command }
-import ./auditor
+import ./auditor { Story }
 import ./protocol { Day }
 import ./samples { Sample }
 
@@ -131,5 +131,24 @@ test "on any day, the register agrees with the plan and the trace" (seed: u32) w
   dates = [rng.below(20) - 2, 18 + rng.below(15), 33 + rng.below(40)]
   with_tool(() => {
     for offset in dates { _ = audited_trace(sample, samples.first_day + offset) }
+  })
+}
+
+test "everything is done on its day, and finished in the end" (seed: u32) with scenarios {
+  var rng = random.new(seed)
+  sample = Sample(edit rng)
+  soon = samples.first_day + rng.below(90)
+  much_later = samples.first_day + 36_500
+  with_tool(() => {
+    start = audited_trace(sample, soon)
+    whole = audited_trace(sample, much_later)
+    for file in sample.files {
+      so_far = Story(file, start, soon)
+      so_far.expect_punctuality(sample)
+
+      story = Story(file, whole, much_later)
+      story.expect_finished()
+      expect so_far.is_start_of(story)
+    }
   })
 }
