@@ -14,9 +14,10 @@ pub type Cluster {
   pub readonly offsite: Repository,
   pub readonly sent: Set<Message> = Set(),
 }
-  // These two carry `rules_hold`, below, from each step to the next.
+  // These three carry `rules_hold`, below, from each step to the next.
   claim is_consistent(self)
   claim every message in @sent { is_justified(self, message) }
+  claim every message in @sent { is_in_range(self, message) }
 
   // A certificate or an answer is never taken back, and no retention period changes.
   claim every method {
@@ -117,6 +118,14 @@ pub proof fn rules_hold(cluster: Cluster) {
     }
   }
 
+  // No document moves before it's old enough.
+  claim every document, schedule in cluster.office.schedules {
+    if not has_begun_destruction(cluster) {
+      (not has_copy(cluster, :archive, document) or schedule.archive_on <= cluster.today)
+        and (not has_copy(cluster, :offsite, document) or schedule.offsite_on <= cluster.today)
+    }
+  }
+
   // 5. No hold is called too late without cause.
   claim every hold in cluster.office.holds {
     if hold.answer is :too_late(_) { has_begun_destruction(cluster) }
@@ -191,6 +200,7 @@ pub fn Cluster.release_hold(edit self, number: HoldNumber) {
 // Has the office write its outstanding requests, and returns them for the network to carry.
 pub fn Cluster.send_requests(edit self) -> List<Message> {
   claim @today == old @today and @office == old @office
+  claim never panics
 
   requests = @office.requests(@today)
   @sent.extend(requests)
@@ -201,6 +211,7 @@ pub fn Cluster.send_requests(edit self) -> List<Message> {
 pub fn Cluster.deliver(edit self, message: Message) -> Response? {
   require @sent.has(message)
   claim @today == old @today and releases(@office) == releases(old @office)
+  claim never panics
 
   match message {
     :report(from, report) => {

@@ -42,24 +42,40 @@ pub fn Office.may_dispose(self, today: Day) -> Bool {
     and @holds.all(hold => hold.is_released and hold.answer != :unanswered)
 }
 
-spec fn is_called_for(office: Office, message: Message, today: Day) -> Bool {
-  match message {
-    :request(site, :move(document)) => office.locations.get(document) == site
+pub spec fn is_called_for(office: Office, message: Message, today: Day) -> Bool {
+  :request(site, request) = message else return false
+  if office.emptied.size > 0 { return request == :purge and not office.emptied.has(site) }
+
+  match request {
+    :move(document) => office.locations.get(document) == site
       and office.schedules.get(document) is some(schedule)
       and schedule.is_due_to_leave(site, today)
-    :request(_, :dispose(number)) => number == office.holds.size
-      and office.emptied.size == 0
+    :hold(number) => office.locations.get(contract) == site
+      and office.holds.get(number - 1)?.answer is some(:unanswered)
+    :dispose(number) => office.locations.get(contract) == site
+      and number == office.holds.size
       and (every schedule in office.schedules { schedule.keep_through < today })
       and every hold in office.holds { hold.is_released and hold.answer != :unanswered }
-    :request(_, :purge) => office.emptied.size > 0
-    :request(_, :hold(_)) => true
     else => false
+  }
+}
+
+spec fn asks_for_holds(office: Office, requests: [Message], count: Int) -> Bool {
+  site = office.locations.get(contract) else return false
+  every index, hold in office.holds {
+    if index < count and hold.answer == :unanswered {
+      requests.has(:request(site, :hold(index + 1)))
+    }
   }
 }
 
 // Returns every request that's due and still lacks its report.
 pub fn Office.requests(self, today: Day) -> List<Message> {
+  require @locations.size == @schedules.size > 0
   claim every message in result { is_called_for(self, message, today) }
+  claim every message: Message {
+    if is_called_for(self, message, today) { result.has(message) }
+  }
 
   var requests = List<Message>()
   if not @emptied.is_empty() {
@@ -71,12 +87,21 @@ pub fn Office.requests(self, today: Day) -> List<Message> {
   }
 
   for index, hold in @holds {
+    invariant asks_for_holds(self, requests, index)
+
     if hold.answer == :unanswered {
       requests.push(:request(@locations[contract], :hold(index + 1)))
     }
   }
 
   for document, site in @locations {
+    invariant asks_for_holds(self, requests, @holds.size)
+    invariant every earlier in 0..document {
+      if @schedules[earlier].is_due_to_leave(@locations[earlier], today) {
+        requests.has(:request(@locations[earlier], :move(earlier)))
+      }
+    }
+
     if @schedules[document].is_due_to_leave(site, today) {
       requests.push(:request(site, :move(document)))
     }

@@ -23,6 +23,9 @@ spec fn is_well_formed(cluster: Cluster) -> Bool {
     and cluster.archive.stages.size == count
     and cluster.offsite.site == :offsite
     and cluster.offsite.stages.size == count
+    and cluster.working.latest_hold <= cluster.office.holds.size
+    and cluster.archive.latest_hold <= cluster.office.holds.size
+    and cluster.offsite.latest_hold <= cluster.office.holds.size
     and (cluster.working.destroyed_on else cluster.today) <= cluster.today
     and (cluster.archive.destroyed_on else cluster.today) <= cluster.today
     and (cluster.offsite.destroyed_on else cluster.today) <= cluster.today
@@ -38,9 +41,13 @@ spec fn is_on_course(cluster: Cluster, document: Int) -> Bool {
   match location {
     :working => offsite == :awaited
       and is_at_or_moving(working, archive, schedule.archive_on <= cluster.today)
-    :archive =>
-      working == :gone and is_at_or_moving(archive, offsite, schedule.offsite_on <= cluster.today)
-    :offsite => working == :gone and archive == :gone and offsite == :stored
+    :archive => working == :gone
+      and schedule.archive_on <= cluster.today
+      and is_at_or_moving(archive, offsite, schedule.offsite_on <= cluster.today)
+    :offsite => working == :gone
+      and archive == :gone
+      and offsite == :stored
+      and max(schedule.archive_on, schedule.offsite_on) <= cluster.today
   }
 }
 
@@ -129,15 +136,45 @@ spec fn is_office_right(cluster: Cluster) -> Bool {
         and office.emptied.has(:offsite))
     and every index, hold in office.holds {
       match hold.answer {
-        :unanswered => true
+        :unanswered => office.emptied.size == 0
         :acknowledged(_) => is_honored(cluster, index + 1)
         :too_late(_) => office.emptied.size > 0
       }
     }
 }
 
+// A repository only erases the contract for a tombstone, or once the next one has had it. So a
+// request that follows the contract from where the office last heard doesn't meet a dead end.
+spec fn has_trail(cluster: Cluster) -> Bool {
+  location = cluster.office.locations.get(contract) else return false
+  stage(cluster, location, contract) != :awaited
+    and (stage(cluster, :working, contract) != :gone
+      or has_tombstone(cluster, :working)
+      or stage(cluster, :archive, contract) != :awaited)
+    and (stage(cluster, :archive, contract) != :gone
+      or has_tombstone(cluster, :archive)
+      or stage(cluster, :offsite, contract) != :awaited)
+    and (not has_sent_on(cluster, :offsite, contract) or has_tombstone(cluster, :offsite))
+}
+
 spec fn is_consistent(cluster: Cluster) -> Bool {
-  is_well_formed(cluster) and are_repositories_consistent(cluster) and is_office_right(cluster)
+  is_well_formed(cluster)
+    and are_repositories_consistent(cluster)
+    and has_trail(cluster)
+    and is_office_right(cluster)
+}
+
+// A message only names documents and holds that exist.
+spec fn is_in_range(cluster: Cluster, message: Message) -> Bool {
+  documents = cluster.office.schedules.size
+  holds = cluster.office.holds.size
+  match message {
+    :request(_, :move(document) | :receipt(document)) | :report(_, :moved(document)) =>
+      document < documents
+    :request(_, :transfer(document, latest_hold)) => document < documents and latest_hold <= holds
+    :request(_, :hold(number)) | :report(_, :held(number)) => 1 <= number <= holds
+    else => true
+  }
 }
 
 // What was true when a message was sent, and stays true however long it's delayed.
@@ -153,6 +190,8 @@ spec fn is_justified(cluster: Cluster, message: Message) -> Bool {
     :request(_, :dispose(number)) => has_expired(cluster) and is_cleared_through(cluster, number)
     :request(_, :purge) => has_begun_destruction(cluster)
     :report(from, :moved(document)) => stage(cluster, from, document) == :gone
+      and (document != contract
+        or (from.next() is some(next) and stage(cluster, next, contract) != :awaited))
     :report(_, :held(number)) => is_honored(cluster, number)
     :report(from, :destroyed) => has_tombstone(cluster, from)
   }
