@@ -1,4 +1,5 @@
 import random
+import ./healing
 import ./office { Answer }
 import ./protocol { Request }
 
@@ -123,6 +124,12 @@ fn survive_hostile_run(schedules: [Schedule], take rng: random.Rng) {
   // The network may heal at once, or only when everything has come due.
   var healed_at_once = copy cluster
   expect_to_finish(edit healed_at_once)
+
+  // The five rounds that healing.stet proves enough leave the office with nothing to ask.
+  var with_strays = copy cluster
+  healing.heal(edit with_strays, cluster.sent.keys().chunks(3).map(batch => copy batch))
+  expect with_strays.send_requests() == []
+
   cluster.advance_to(cluster.today + last_date + 1)
   expect_to_finish(edit cluster)
 

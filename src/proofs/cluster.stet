@@ -1,7 +1,7 @@
 // What holds of a cluster between any two steps, whatever the network does.
 part of cluster
 
-spec fn stage(cluster: Cluster, site: Site, document: Int) -> Stage {
+pub spec fn stage(cluster: Cluster, site: Site, document: Int) -> Stage {
   match site {
     :working => cluster.working.stages.get(document) else :gone
     :archive => cluster.archive.stages.get(document) else :gone
