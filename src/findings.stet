@@ -53,10 +53,10 @@ spec fn is_true_of_a_period(
   }
 }
 
-// The reasons name each of the first `count` holds that's unanswered or unreleased.
-spec fn cites_holds(reasons: [Reason], count: Int, family: Family, cluster: Cluster) -> Bool {
+// The reasons name each hold that's unanswered or unreleased.
+spec fn cites_holds(reasons: [Reason], family: Family, cluster: Cluster) -> Bool {
   every index, hold in cluster.office.holds {
-    if index < count and family.holds.get(index) is some(planned) {
+    if family.holds.get(index) is some(planned) {
       if hold.answer == :unanswered {
         reasons.has(:unanswered_hold(planned.name))
       } else {
@@ -89,7 +89,7 @@ spec fn is_true_status(status: Status, id: DocumentId, family: Family, cluster: 
         is_true_of_a_hold(reason, family, cluster)
           or is_true_of_a_period(reason, document, family, cluster.today)
       })
-      and cites_holds(reasons, family.holds.size, family, cluster)
+      and cites_holds(reasons, family, cluster)
       and cites_retention(reasons, document, family, cluster.today)
     :awaiting_order => is_intact(cluster)
       and (every member in family.documents { member.schedule.keep_through < cluster.today })
@@ -147,19 +147,14 @@ spec fn is_kept_longest(last: Document, family: Family) -> Bool {
 fn hold_reasons(family: Family, cluster: Cluster) -> List<Reason> {
   proved require follows_plan(cluster, family) and is_intact(cluster)
   claim every reason in result { is_true_of_a_hold(reason, family, cluster) }
-  claim cites_holds(result, family.holds.size, family, cluster)
+  claim cites_holds(result, family, cluster)
 
   var reasons = List<Reason>()
   for index, hold in cluster.office.holds {
-    invariant every reason in reasons { is_true_of_a_hold(reason, family, cluster) }
-    invariant cites_holds(reasons, index, family, cluster)
-
     name = family.holds[index].name
     if hold.answer == :unanswered {
-      prove is_reason_from(:unanswered_hold(name), index, family, cluster)
       reasons.push(:unanswered_hold(name))
     } else if not hold.is_released {
-      prove is_reason_from(:hold(name), index, family, cluster)
       reasons.push(:hold(name))
     }
   }

@@ -60,12 +60,10 @@ pub spec fn is_called_for(office: Office, message: Message, today: Day) -> Bool 
   }
 }
 
-spec fn asks_for_holds(office: Office, requests: [Message], count: Int) -> Bool {
+spec fn asks_for_holds(office: Office, requests: [Message]) -> Bool {
   site = office.locations.get(contract) else return false
   every index, hold in office.holds {
-    if index < count and hold.answer == :unanswered {
-      requests.has(:request(site, :hold(index + 1)))
-    }
+    if hold.answer == :unanswered { requests.has(:request(site, :hold(index + 1))) }
   }
 }
 
@@ -87,15 +85,13 @@ pub fn Office.requests(self, today: Day) -> List<Message> {
   }
 
   for index, hold in @holds {
-    invariant asks_for_holds(self, requests, index)
-
     if hold.answer == :unanswered {
       requests.push(:request(@locations[contract], :hold(index + 1)))
     }
   }
 
   for document, site in @locations {
-    invariant asks_for_holds(self, requests, @holds.size)
+    invariant asks_for_holds(self, requests)
     invariant every earlier in 0..document {
       if @schedules[earlier].is_due_to_leave(@locations[earlier], today) {
         requests.has(:request(@locations[earlier], :move(earlier)))
