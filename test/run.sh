@@ -48,5 +48,11 @@ expect_text err "isn't UTF-8"
 expect_exit 2 "$PROGRAM" missing
 expect_text err 'no such file or folder'
 
+# A register that couldn't be written mustn't pass for a finished run.
+if [ -c /dev/full ]; then
+  expect_exit 3 sh -c '"$PROGRAM" plan > /dev/full'
+  expect_text err 'the output is incomplete'
+fi
+
 expect_exit 0 "$PROGRAM" --help
 expect_text out usage
