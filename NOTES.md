@@ -21,11 +21,13 @@ SPEC.md is a short brief. These are the choices that its owner may want to make 
 1. Once my hold is acknowledged, the contract and all its amendments survive until I release it.
 2. Nothing in a family is destroyed until its last member's retention period has ended.
 3. When a disposal is certified, every copy is gone, and no late transfer brings one back.
-4. A move never loses a document, and a finished move leaves no stray copy.
+4. A move never loses a document or comes early, and a finished move leaves no stray copy.
 5. I'm told that my hold was too late only if destruction had really begun, and an answer to a hold
-   is never taken back.
+   is never taken back, whether it came from the office or from the register.
 6. Once the network delivers again, every hold is answered, and every move and disposal that's due
    is finished.
+7. If the register says that a document is kept, it says why. Every reason is true, and no hold that
+   stands is left out.
 
 ## Other rules
 
@@ -39,6 +41,8 @@ SPEC.md is a short brief. These are the choices that its owner may want to make 
   sent, and the disposal waits for its answer.
 - The register shows what's really in the repositories, so it may show a destruction or a late hold
   that the office hasn't heard of yet. Acknowledgments and certificates are dated at the office.
+- Of the other members' retention periods, the register cites only the longest, and only if it
+  outlasts the document's own. If several tie, it names the one that's first in the plan.
 - The register leaves out holds that are placed after its date.
 - A plan is refused if it repeats a setting, a contract's name, or a document's or a hold's name
   within a family. It's also refused if an amendment is signed before its contract, a retention

@@ -70,21 +70,53 @@ There are four nodes: a records office (src/office.stet) and three repositories
 
 ## What's proved, and what's tested
 
-These are proved in src/cluster.stet, for any number of documents and holds, however messages are
-lost, repeated, delayed or reordered:
+The proofs cover any number of documents and holds. They take it that nodes keep what they've stored
+and agree on the date, and that memory doesn't run out.
+
+**The nodes do no harm** (src/cluster.stet), however messages are lost, repeated, delayed or reordered:
 
 - From the moment that a repository acknowledges a hold until it's released, every document in the
   family has a copy.
 - So does every document, through the last day of any member's retention period.
 - Once a disposal is certified, no repository has a copy, then or later.
-- Until destruction begins, no document is lost. Its only copies are where the office last heard it
-  was and, if it's due to move, in the next repository.
+- Until destruction begins, no document is lost, or moves before it's old enough. Its only copies are
+  where the office last heard it was and, if it's due to move, in the next repository.
 - The office calls a hold too late only if destruction has begun and no repository acknowledged it.
   It never takes back an answer or a certificate.
+- Once destruction has begun, its date never changes and no more holds are acknowledged.
 
-The proof takes it that nodes keep what they've stored and agree on the date. That the network
-delivers only messages that were really sent is checked on every delivery.
+**The nodes finish their work** (src/healing.stet). Start from any state that they can reach, and let
+five rounds of the office's requests get through, each request with all the messages that it leads
+to, while any old messages turn up in between. Then every hold is answered. If a retention period or
+an acknowledged hold still keeps the family, each document has one copy, in the repository for its
+age. Otherwise the disposal is certified. That proof takes the requests one after another, with the
+date and the holds standing still. That the simulated network and the retry timers bring the same end
+about is only tested.
 
-The rest is only tested: that holds are answered, and moves and disposals finish, once the network
-delivers again; reading the plan and working out its dates; placing and releasing holds on the
-plan's days; the network's rates; and writing the register and the trace.
+**A run follows the plan** (src/simulation.stet). Whenever the office sends requests, and on the
+register's date, it has the plan's dates and exactly the holds that the plan has placed and released
+by then. So on that date the family is whole if an acknowledged hold hasn't been released in the
+plan, or a retention period hasn't ended. This starts from the plan as it was read.
+
+**The register's findings are true** (src/findings.stet):
+
+- A document that's shown as kept has a copy, and at least one reason. Each reason is true of the
+  hold or the member that it names. The reasons include every hold that's unanswered or unreleased,
+  the document's own period while it runs, and the family's longest while it runs.
+- It's shown as awaiting the disposal order only if every period has ended and every hold so far is
+  acknowledged and released, and as destroyed only if it has no copy.
+- A hold is shown as acknowledged just if the office has its acknowledgment, and as too late just if
+  it hasn't and destruction has begun. No repository has then acknowledged it, and none ever will.
+
+This stops before the words. Wording the findings, putting each in the right row, and the LOCATION
+column are only tested.
+
+**Checked as it runs:** that the network delivers only messages that were really sent, that the date
+never goes back, and that a hold is placed before it's released. A failure would stop the program.
+That the command always ends, and never stops that way, is only tested.
+
+**Only tested,** besides those: reading the plan and working out its dates; that the office sends and
+repeats each request on the right day; the network's rates and outages; the trace; and the command
+line. Random plans (src/samples.tests) go through the whole command, and a plain model
+(src/auditor.tests) checks every row of the register, and the day of every request, against the plan
+and the trace.
