@@ -118,5 +118,5 @@ That the command always ends, and never stops that way, is only tested.
 **Only tested,** besides those: reading the plan and working out its dates; that the office sends and
 repeats each request on the right day; the network's rates and outages; the trace; and the command
 line. Random plans (src/samples.tests) go through the whole command, and a plain model
-(src/auditor.tests) checks every row of the register, and the day of every request, against the plan
-and the trace.
+(src/auditor.tests) uses the plan and the trace to check every row of the register, and that each
+request goes out when it's due and is repeated until it's answered.
