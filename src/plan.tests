@@ -54,6 +54,12 @@ test mistake_in {
 
 fn mistake_below_acme(lines: Str) -> Text { mistake_in(settings + acme + lines) }
 
+test "a comment can't swallow the hold that an editor shows on the next line" {
+  line_break = each("\r", "\u{2028}")
+  expect mistake_below_acme("# Lee v. Acme{line_break}hold lee placed 2020-01-01\n")
+    == "5: the line has a line break that isn't LF or CR LF"
+}
+
 test "a family that makes no sense is refused" {
   expect mistake_in(settings + "hold h placed 2020-01-01") == "4: a contract has to come first"
   expect mistake_below_acme("hold h placed 2020-01-02 released 2020-01-01")
