@@ -1,3 +1,6 @@
+import random
+import ./samples { Sample }
+
 const settings = "until 2030-01-01\narchive after 18 months\noffsite after 5 years\n"
 const acme = "contract acme signed 2015-03-01 keep 7 years\n"
 
@@ -38,6 +41,35 @@ test "a family is a contract and the lines below it" {
 
 test "a plan from a Windows editor is read" {
   expect parse("\u{feff}" + (settings + acme).replace("\n", "\r\n")) == parse(settings + acme)
+}
+
+// Returns a random plan as it's plainly written, and the same lines with comments and these
+// endings.
+fn plain_and_annotated(seed: u32, endings: [Text]) -> (Text, Text) {
+  var rng = random.new(seed)
+  plain = Sample(edit rng).plan(samples.first_day)
+  comments: List<Text> = ["", " #", "\t# hold h9 placed 2020-01-01", " # \u{200f}שלום\tand more "]
+  odd_line = rng.below(plain.lines().size)
+  var annotated = ""
+  for index, line in plain.lines() {
+    ending = if index == odd_line { endings[rng.below(endings.size)][..] } else { "\n" }
+    annotated.add("{line}{comments[rng.below(comments.size)]}{ending}")
+  }
+
+  (plain, annotated)
+}
+
+test "comments, blank lines and page breaks don't change a plan" (seed: u32) {
+  (plain, annotated) = plain_and_annotated(seed, ["\r\n", "\r\r\n", "\n\r", "\n\u{c}\n", "\n# x\n"])
+  expect parse(annotated) == parse(plain)
+}
+
+test "however a line ends, a plan is either read in full or refused" (seed: u32) {
+  // Besides LF and CR LF, Unicode says that a line has to break at each of these.
+  (plain, annotated) =
+    plain_and_annotated(seed, ["\r", "\u{b}", "\u{c}", "\u{85}", "\u{2028}", "\u{2029}"])
+  parsed = parse(annotated) catch _ { return }
+  expect parsed == parse(plain)
 }
 
 test mistake_in {
