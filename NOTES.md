@@ -47,5 +47,7 @@ SPEC.md is a short brief. These are the choices that its owner may want to make 
 - A plan is refused if it repeats a setting, a contract's name, or a document's or a hold's name
   within a family. It's also refused if an amendment is signed before its contract, a retention
   period ends before the signing, a hold is released before it's placed, or a period runs past 9999.
+- A plan's lines end with LF or CR LF. Any other line break inside a line is refused, even in a
+  comment, where it could hide a statement.
 - The same plan and seed give the same run. A family's luck depends on the seed and on its position
   in the plan.

@@ -66,7 +66,16 @@ pub fn parse(contents: [u8]) -> Plan {
   }
 }
 
+// An editor may begin a new line at any of these, and show the rest of a comment as a statement.
+fn is_line_break(c: Char) -> Bool {
+  c is '\r' | '\u{b}' | '\u{c}' | '\u{85}' | '\u{2028}' | '\u{2029}'
+}
+
 fn Draft.read_line(edit self, line: Str) {
+  if line.trim().chars.any(is_line_break) {
+    fail problem("the line has a line break that isn't LF or CR LF")
+  }
+
   var words = line.words().list()
   if words.find_where(word => word.starts_with("#")) is some(comment) { words.truncate(comment) }
   if words.any(word => word.chars.any(c => c.is_unsafe_to_print())) {

@@ -65,9 +65,9 @@ test "comments, blank lines and page breaks don't change a plan" (seed: u32) {
 }
 
 test "however a line ends, a plan is either read in full or refused" (seed: u32) {
-  // Besides LF and CR LF, Unicode says that a line has to break at each of these.
-  (plain, annotated) =
-    plain_and_annotated(seed, ["\r", "\u{b}", "\u{c}", "\u{85}", "\u{2028}", "\u{2029}"])
+  // Unicode says that a line has to break at each of these.
+  endings: List<Text> = ["\n", "\r\n", "\r", "\u{b}", "\u{c}", "\u{85}", "\u{2028}", "\u{2029}"]
+  (plain, annotated) = plain_and_annotated(seed, endings)
   parsed = parse(annotated) catch _ { return }
   expect parsed == parse(plain)
 }
