@@ -10,17 +10,30 @@ pub type Days = Int where 1 <= it <= 3_652_424
 pub data Delay { shortest: Days, longest: Days } where shortest <= longest
 
 // A repository that's down misses whatever arrives, and keeps what it has stored.
-pub data Outage { site: Site, from: Day, through: Day }
+pub data Outage { site: Site, from: Day, through: Day } where from <= through
+
+// The outages' first days and last days, each sorted by repository and then by date.
+pub type Outages { starts: List<(Int, Day)>, ends: List<(Int, Day)> }
+
+pub fn Outages.new(outages: [Outage]) -> Outages {
+  Outages {
+    starts: outages.map(outage => (Int(outage.site), outage.from)).sorted(),
+    ends: outages.map(outage => (Int(outage.site), outage.through)).sorted(),
+  }
+}
+
+// A repository is down if more outages have begun than are over. Those of the repositories that
+// sort before it count as both.
+pub fn Outages.is_down(self, site: Site, day: Day) -> Bool {
+  now = (Int(site), day)
+  @starts.partition_point(start => start <= now) > @ends.partition_point(end => end < now)
+}
 
 pub data Conditions {
   loss: Percent = 0,
   duplication: Percent = 0,
   delay: Delay = Delay { shortest: 1, longest: 1 },
-  outages: List<Outage> = [],
-}
-
-pub fn Conditions.is_down(self, site: Site, day: Day) -> Bool {
-  @outages.any(outage => outage.site == site and outage.from <= day <= outage.through)
+  outages: Outages = Outages([]),
 }
 
 // Messages that arrive on the same day come in the order that they were posted.

@@ -34,7 +34,20 @@ test "delays stay in their range, and let messages overtake" {
 }
 
 test "an outage covers its first and last days, at one repository" {
-  conditions = Conditions { outages: [Outage { site: :archive, from: 5, through: 6 }] }
-  expect [4, 5, 6, 7].map(day => conditions.is_down(:archive, day)) == [false, true, true, false]
-  expect not conditions.is_down(:working, 5)
+  outages = Outages([Outage { site: :archive, from: 5, through: 6 }])
+  expect [4, 5, 6, 7].map(day => outages.is_down(:archive, day)) == [false, true, true, false]
+  expect not outages.is_down(:working, 5)
+}
+
+type NearDay = Int where -8 <= it <= 8
+
+test "outages may overlap, and come in any order" (spans: List<(Site, NearDay, NearDay)>) {
+  all = spans.map(((site, a, b)) => Outage { site, from: min(a, b), through: max(a, b) })
+  outages = Outages(all)
+  for site in Site.all {
+    for day in -9..=9 {
+      expect outages.is_down(site, day)
+        == all.any(outage => outage.site == site and outage.from <= day <= outage.through)
+    }
+  }
 }

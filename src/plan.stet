@@ -1,6 +1,6 @@
 // Reads the plan that reviewers write. README.md describes its lines.
 import ./dates { Period }
-import ./network { Conditions, Days, Delay, Outage, Percent }
+import ./network { Conditions, Days, Delay, Outage, Outages, Percent }
 import ./office { Schedule }
 import ./protocol { Day, Site, contract }
 
@@ -40,6 +40,7 @@ type Draft {
   archive_after: Period? = none,
   offsite_after: Period? = none,
   conditions: Conditions = Conditions {},
+  outages: List<Outage> = [],
   retry_after: Days = 7,
   families: List<Family> = [],
   given: Set<Text> = Set(),  // The settings and names that mustn't be given again.
@@ -60,7 +61,7 @@ pub fn parse(contents: [u8]) -> Plan {
   for edit family in draft.families { family.holds.sort_by(hold => hold.placed) }
   Plan {
     until,
-    conditions: draft.conditions,
+    conditions: Conditions { ..draft.conditions, outages: Outages(draft.outages) },
     retry_after: draft.retry_after,
     families: draft.families,
   }
@@ -113,7 +114,7 @@ fn Draft.read_line(edit self, line: Str) {
       @retry_after = read_days(count)
     }
     ["outage", site, "from", from, "through", through] => {
-      @conditions.outages.push(read_outage(site, from, through))
+      @outages.push(read_outage(site, from, through))
     }
     ["contract", name, "signed", date, "keep", first, second] => {
       @give_once("contract {name}")

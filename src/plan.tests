@@ -127,7 +127,7 @@ test "the network is reliable unless the plan says otherwise" {
     loss: 100,
     duplication: 5,
     delay: Delay { shortest: 2, longest: 9 },
-    outages: [Outage { site: :archive, from: 1, through: 3 }],
+    outages: Outages([Outage { site: :archive, from: 1, through: 3 }]),
   }
 }
 

@@ -175,7 +175,7 @@ fn Simulation.deliver<E>(edit self, message: Message, observe: fn(Event) fails E
   claim @cluster.today == old @cluster.today
 
   today = @cluster.today
-  if message is :request(site, _) and @conditions.is_down(site, today) {
+  if message is :request(site, _) and @conditions.outages.is_down(site, today) {
     return observe(:missed(message))
   }
 
