@@ -115,14 +115,22 @@ pub fn statuses(family: Family, cluster: Cluster) -> List<Status> {
 
   last = family.documents.max_by(document => document.schedule.keep_through)
     else panic("a family has a contract")
+  holds = hold_reasons(family, cluster)
   var all = List<Status>()
-  for id in 0..family.documents.size { all.push(status(id, last, family, cluster)) }
+  for id in 0..family.documents.size { all.push(status(id, last, holds, family, cluster)) }
   all
 }
 
 // `last` is the member of the family whose retention period ends last.
-fn status(id: DocumentId, last: Document, family: Family, cluster: Cluster) -> Status {
+fn status(
+  id: DocumentId,
+  last: Document,
+  holds: [Reason],
+  family: Family,
+  cluster: Cluster,
+) -> Status {
   proved require follows_plan(cluster, family) and is_kept_longest(last, family)
+  proved require if is_intact(cluster) { are_hold_reasons(holds, family, cluster) }
   claim is_true_status(result, id, family, cluster)
 
   document = family.documents[id]
@@ -133,9 +141,8 @@ fn status(id: DocumentId, last: Document, family: Family, cluster: Cluster) -> S
     return :uncertified(Site.all.filter(site => not cluster.office.emptied.has(site)))
   }
 
-  if cluster.office.may_dispose(cluster.today) { return :awaiting_order }
-
-  :kept(hold_reasons(family, cluster) + retention_reasons(document, last, cluster.today))
+  reasons = holds + retention_reasons(document, last, cluster.today)
+  if reasons.is_empty() { :awaiting_order } else { :kept(reasons) }
 }
 
 spec fn is_kept_longest(last: Document, family: Family) -> Bool {
@@ -144,10 +151,14 @@ spec fn is_kept_longest(last: Document, family: Family) -> Bool {
   }
 }
 
+spec fn are_hold_reasons(reasons: [Reason], family: Family, cluster: Cluster) -> Bool {
+  (every reason in reasons { is_true_of_a_hold(reason, family, cluster) })
+    and cites_holds(reasons, family, cluster)
+}
+
 fn hold_reasons(family: Family, cluster: Cluster) -> List<Reason> {
-  proved require follows_plan(cluster, family) and is_intact(cluster)
-  claim every reason in result { is_true_of_a_hold(reason, family, cluster) }
-  claim cites_holds(result, family, cluster)
+  proved require follows_plan(cluster, family)
+  claim if is_intact(cluster) { are_hold_reasons(result, family, cluster) }
 
   var reasons = List<Reason>()
   for index, hold in cluster.office.holds {

@@ -37,7 +37,7 @@ pub fn Office.release_hold(edit self, number: HoldNumber) { @holds[number - 1].i
 
 // A released hold has to be answered too. Otherwise the office couldn't tell, once the family was
 // destroyed, whether that hold had been too late.
-pub fn Office.may_dispose(self, today: Day) -> Bool {
+fn Office.may_dispose(self, today: Day) -> Bool {
   @schedules.all(schedule => schedule.keep_through < today)
     and @holds.all(hold => hold.is_released and hold.answer != :unanswered)
 }
