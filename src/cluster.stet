@@ -45,6 +45,25 @@ pub type Cluster {
     }
   }
 
+  // An acknowledgment, a certificate and the start of destruction bear the day that they happened.
+  claim every method {
+    every index, hold in @office.holds {
+      if hold.answer is :acknowledged(day) {
+        day == @today or (old @office.holds).get(index)?.answer == hold.answer
+      }
+    }
+  }
+
+  claim every method {
+    @office.certified_on == old @office.certified_on or @office.certified_on == @today
+  }
+
+  claim every method {
+    if has_begun_destruction(self) and not has_begun_destruction(old self) {
+      began_destruction_on(self, @today)
+    }
+  }
+
 pub spec fn has_begun_destruction(cluster: Cluster) -> Bool {
   has_tombstone(cluster, :working)
     or has_tombstone(cluster, :archive)
