@@ -64,6 +64,31 @@ pub type Cluster {
     }
   }
 
+  // A hold can only lose to an order that was written before it was placed: destruction takes an
+  // order, and one is only written when every hold so far is acknowledged and released.
+  claim every method {
+    if has_begun_destruction(self) and not has_begun_destruction(old self) {
+      any number: HoldNumber { is_ordered(old self, number) }
+    }
+  }
+
+  claim every method {
+    every number: HoldNumber {
+      if is_ordered(self, number) and not is_ordered(old self, number) {
+        number == @office.holds.size
+          and every hold in @office.holds { hold.answer is :acknowledged(_) and hold.is_released }
+      }
+    }
+  }
+
+// A disposal order has been sent, to whichever repository, that releases the holds through
+// `number`.
+spec fn is_ordered(cluster: Cluster, number: HoldNumber) -> Bool {
+  cluster.sent.has(:request(:working, :dispose(number)))
+    or cluster.sent.has(:request(:archive, :dispose(number)))
+    or cluster.sent.has(:request(:offsite, :dispose(number)))
+}
+
 pub spec fn has_begun_destruction(cluster: Cluster) -> Bool {
   has_tombstone(cluster, :working)
     or has_tombstone(cluster, :archive)
