@@ -31,7 +31,8 @@ cedar-claim  cedar   2024-10-02  TOO LATE: destruction began on 2024-10-06
     tmp/main examples/department.plan --trace             # every message, family by family
 
 With no file, it reads standard input. It exits with 1 for a mistake in the plan, 2 for a wrong
-option or an unreadable file, and 3 if output was lost. A late hold is a result, and exits with 0.
+option or an unreadable file, and 3 if output couldn't be written. If a pipe's reader stops early, as
+`head` does, it ends quietly with 141. A late hold is a result, and exits with 0.
 
 ## The plan
 

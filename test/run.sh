@@ -54,5 +54,10 @@ if [ -c /dev/full ]; then
   expect_text err 'the output is incomplete'
 fi
 
+# A reader that stops early ends the run quietly. This trace is far longer than a pipe can hold.
+echo 'lose 100%' | cat plan - > lossy
+{ "$PROGRAM" lossy --trace --until 2200-01-01 2> err || echo $? > code; } | head -n 1 > out
+[ "$(cat code err)" = 141 ] || { echo "after a closed pipe, got: $(cat code err)"; exit 1; }
+
 expect_exit 0 "$PROGRAM" --help
 expect_text out usage
