@@ -13,7 +13,14 @@ SPEC.md is a short brief. These are the choices that its owner may want to make 
   the family. There's no approval step.
 - **Can a hold be lifted?** Yes. A reviewer may give it a release date. Without one it lasts forever.
 - **What does a late hold save?** Nothing. Once one repository has begun to destroy a family, the
-  others finish the job, and the register reports the hold as too late.
+  others finish the job, and the register reports the hold as too late. So the office keeps ordering
+  the purge of an amendment that has outlived its contract, say through an outage, even for months
+  after a hold is placed. It could stop, and save what's left.
+- **Should the register say "destroyed" before the certificate?** It does, with "not certified", when
+  no repository has a copy. A transfer that's still on its way can then bring one back, until the
+  purge gets there. The register could keep that word for certified disposals.
+- **What if `offsite after` is shorter than `archive after`?** The plan is accepted, and a document
+  stays in the working repository until its archive age. It could be refused as a likely slip.
 - **Can a document come back from cheaper storage?** No. The brief only moves documents as they age.
 
 ## Rules that must always hold

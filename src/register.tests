@@ -1,8 +1,19 @@
 import random
 
-// Returns the register's rows, with " | " between their cells. Disposal is due on 2021-01-02.
+// Returns the register's rows for a plan of one family, with " | " between their cells.
+fn rows_of(text: Str, seed: Int = 1) -> List<Text> {
+  parsed = plan.parse(text)
+  var register = Register(parsed.until)
+  register.add(
+    parsed.families[0],
+    simulation.run(parsed, parsed.families[0], random.new(seed), (_, _) => {}),
+  )
+  (register.documents[1..] + register.holds[1..]).map(row => row.join(" | "))
+}
+
+// Disposal is due on 2021-01-02.
 fn rows_on(date: Str, more_lines: Str = "") -> List<Text> {
-  parsed = plan.parse("""
+  rows_of("""
     until {date}
     archive after 1 year
     offsite after 20 years
@@ -10,12 +21,6 @@ fn rows_on(date: Str, more_lines: Str = "") -> List<Text> {
     amendment price signed 2020-06-01 keep through 2021-01-01
     {more_lines}
     """)
-  var register = Register(parsed.until)
-  register.add(
-    parsed.families[0],
-    simulation.run(parsed, parsed.families[0], random.new(1), (_, _) => {}),
-  )
-  (register.documents[1..] + register.holds[1..]).map(row => row.join(" | "))
 }
 
 test "a contract is kept for its own retention period, and for its amendment's" {
@@ -80,4 +85,26 @@ test "the member that's kept longest is the reason, whenever it was signed" {
     "  price | working | kept for retention through 2021-01-01",
     "  term | working | kept for retention of price through 2021-01-01",
   ]
+}
+
+test "a transfer that's on its way can bring a document back, but only before the certificate" {
+  family = """
+    archive after 10 days
+    offsite after 20 years
+    delay 1 to 9 days
+    contract acme signed 2020-01-01 keep 0 days
+    amendment price signed 2020-01-01 keep 9 days
+    """
+  rows =
+    ["2020-01-19", "2020-01-20", "2020-03-01"].map(date => rows_of("until {date}\n{family}", 13)[1])
+  expect rows[0].starts_with("  price | none | destroyed, not certified")
+  expect rows[1].starts_with("  price | archive | awaiting destruction")
+  expect rows[2].starts_with("  price | none | destroyed, certified")
+}
+
+test "a document that's old enough to go offsite still waits for its archive age" {
+  family =
+    "archive after 5 years\noffsite after 2 years\ncontract acme signed 2010-01-01 keep 9 years"
+  expect rows_of("until 2015-01-01\n{family}")[0].starts_with("acme | working |")
+  expect rows_of("until 2015-01-09\n{family}")[0].starts_with("acme | offsite |")
 }
