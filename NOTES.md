@@ -29,8 +29,9 @@ SPEC.md is a short brief. These are the choices that its owner may want to make 
 2. Nothing in a family is destroyed until its last member's retention period has ended.
 3. When a disposal is certified, every copy is gone, and no late transfer brings one back.
 4. A move never loses a document or comes early, and a finished move leaves no stray copy.
-5. I'm told that my hold was too late only if destruction had really begun, and an answer to a hold
-   is never taken back, whether it came from the office or from the register.
+5. I'm told that my hold was too late only if destruction had really begun, and the disposal was
+   ordered before I placed it. An answer to a hold is never taken back, whether it came from the
+   office or from the register.
 6. Once the network delivers again, every hold is answered, and every move and disposal that's due
    is finished.
 7. If the register says that a document is kept, it says why. Every reason is true, and no hold that
@@ -54,6 +55,9 @@ SPEC.md is a short brief. These are the choices that its owner may want to make 
 - A plan is refused if it repeats a setting, a contract's name, or a document's or a hold's name
   within a family. It's also refused if an amendment is signed before its contract, a retention
   period ends before the signing, a hold is released before it's placed, or a period runs past 9999.
+- Names are compared exactly, so two that differ only in case, or in how an accent is typed, are two
+  names.
+- A hold may be placed, and is acknowledged, before its contract is signed.
 - A plan's lines end with LF or CR LF. Any other line break inside a line is refused, even in a
   comment, where it could hide a statement.
 - The same plan and seed give the same run. A family's luck depends on the seed and on its position

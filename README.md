@@ -84,7 +84,10 @@ and agree on the date, and that memory doesn't run out.
   where the office last heard it was and, if it's due to move, in the next repository.
 - The office calls a hold too late only if destruction has begun and no repository acknowledged it.
   It never takes back an answer or a certificate.
+- A hold can only lose to a disposal that was ordered before it was placed.
 - Once destruction has begun, its date never changes and no more holds are acknowledged.
+- The start of destruction is dated on the day that it happened, and an acknowledgment or a
+  certificate on the day that the office recorded it.
 
 **The nodes finish their work** (src/healing.stet). Start from any state that they can reach, and let
 five rounds of the office's requests get through, each request with all the messages that it leads
@@ -121,3 +124,7 @@ repeats each request on the right day; the network's rates and outages; the trac
 line. Random plans (src/samples.tests) go through the whole command, and a plain model
 (src/auditor.tests) uses the plan and the trace to check every row of the register, and that each
 request goes out when it's due and is repeated until it's answered.
+
+test/growth.sh times a plan with 150,000 of each kind of line, on a few dates. The office looks over
+a whole family on each day that something happens to it, so one family with tens of thousands of
+members on different dates takes seconds. So do many families that retry for centuries.
