@@ -44,7 +44,7 @@ begins with `#` starts a comment.
 |-|-|
 | `until DATE` | The date of the register. Required. |
 | `archive after PERIOD` | The age at which a document moves to the archive. Required before any contract. |
-| `offsite after PERIOD` | The age at which it moves offsite. Required before any contract. |
+| `offsite after PERIOD` | The age at which it moves offsite. Required before any contract. No document's offsite date may come before its archive date. |
 | `contract NAME signed DATE keep PERIOD` | Begins a family. `keep through DATE` works too. |
 | `amendment NAME signed DATE keep PERIOD` | Adds to the family above, with its own retention period. |
 | `hold NAME placed DATE` | Holds the family above. It may end with `released DATE`. |

@@ -54,6 +54,29 @@ test "a mistake in the plan exits with 1, and a bad command line with 2" with sc
   })
 }
 
+test "a plan that sends a document offsite before the archive exits with 1" with scenarios {
+  by_years = """
+    until 2024-01-01
+    archive after 5 years
+    offsite after 2 years
+    contract acme signed 2015-03-01 keep 7 years
+    """
+  by_a_day = """
+    until 2024-01-01
+    archive after 1 month
+    offsite after 30 days
+    contract acme signed 2021-04-01 keep 7 years
+    amendment acme-prices signed 2021-05-01 keep 7 years
+    """
+  too_soon = "would be due offsite before it's due in the archive"
+  with_tool(() => {
+    expect run_command("", input: by_years)
+      == CommandResult { exit_code: 1, stderr: "holds: line 4: `acme` {too_soon}\n" }
+    expect run_command("", input: by_a_day)
+      == CommandResult { exit_code: 1, stderr: "holds: line 5: `acme-prices` {too_soon}\n" }
+  })
+}
+
 test "a trace doesn't change the register" with scenarios {
   with_tool(() => {
     output = run_command("plan --trace").stdout

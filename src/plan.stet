@@ -170,6 +170,10 @@ fn Draft.read_document(self, name: Str, date: Str, first: Str, second: Str) -> D
 
   archive_on = end_of(archive_after, signed)
   offsite_on = end_of(offsite_after, signed)
+  if offsite_on < archive_on {
+    fail problem("`{name}` would be due offsite before it's due in the archive")
+  }
+
   Document { name, signed, schedule: Schedule { archive_on, offsite_on, keep_through } }
 }
 

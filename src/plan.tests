@@ -110,6 +110,30 @@ test "a family that makes no sense is refused" {
     == "5: a period runs past the year 9999"
 }
 
+fn mistake_with_ages(archive: Str, offsite: Str, lines: Str) -> Text {
+  mistake_in("until 2000-01-01\narchive after {archive}\noffsite after {offsite}\n{lines}")
+}
+
+test "the first document that would go offsite before its archive date is refused" {
+  // One month after these dates is 30, 28, 31 and 31 days.
+  family = """
+    contract april signed 2021-04-01 keep 1 day
+    amendment february signed 2022-02-01 keep 1 day
+    amendment may signed 2022-05-01 keep 1 day
+    contract july signed 2022-07-01 keep 1 day
+    """
+  too_soon = "would be due offsite before it's due in the archive"
+  expect mistake_with_ages("1 month", "29 days", family) == "4: `april` {too_soon}"
+  expect mistake_with_ages("1 month", "30 days", family) == "6: `may` {too_soon}"
+  expect mistake_with_ages("1 month", "31 days", family) == "none"
+  expect mistake_with_ages("29 days", "1 month", family) == "5: `february` {too_soon}"
+  expect mistake_with_ages("28 days", "1 month", family) == "none"
+}
+
+test "ages in the wrong order are no mistake until a document has them" {
+  expect mistake_with_ages("5 years", "2 years", "") == "none"
+}
+
 test "the network is reliable unless the plan says otherwise" {
   expect parse(settings).conditions == Conditions {} and parse(settings).retry_after == 7
 

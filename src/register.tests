@@ -102,9 +102,10 @@ test "a transfer that's on its way can bring a document back, but only before th
   expect rows[2].starts_with("  price | none | destroyed, certified")
 }
 
-test "a document that's old enough to go offsite still waits for its archive age" {
+test "a document that's due in the archive and offsite on one day passes through the archive" {
   family =
-    "archive after 5 years\noffsite after 2 years\ncontract acme signed 2010-01-01 keep 9 years"
+    "archive after 5 years\noffsite after 60 months\ncontract acme signed 2010-01-01 keep 9 years"
   expect rows_of("until 2015-01-01\n{family}")[0].starts_with("acme | working |")
+  expect rows_of("until 2015-01-04\n{family}")[0].starts_with("acme | archive |")
   expect rows_of("until 2015-01-09\n{family}")[0].starts_with("acme | offsite |")
 }

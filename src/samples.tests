@@ -31,9 +31,10 @@ pub fn Sample.new(edit rng: random.Rng) -> Sample {
   var files = List<File>()
   for number in 0..8 { files.push(random_file(number, edit rng)) }
 
+  archive_after = rng.below(20)
   Sample {
-    archive_after: rng.below(20),
-    offsite_after: rng.below(30),
+    archive_after,
+    offsite_after: max(archive_after, rng.below(30)),  // An earlier one would be refused.
     retry_after: rng.between(1, 7),
     network: random_network(edit rng),
     files,
