@@ -6,7 +6,7 @@ acme           offsite   kept for retention of acme-prices through 2030-06-15
 birch          offsite   kept for hold lee-v-birch
   birch-term   offsite   kept for hold lee-v-birch
 cedar          none      destroyed, certified on 2024-10-21
-dune           none      destroyed, not certified: no report from offsite
+dune           none      no stored copy, not certified: no report from offsite
 
 HOLD         FAMILY  PLACED      OUTCOME
 tax-audit    birch   2021-05-12  acknowledged on 2021-06-01, released on 2025-01-31

@@ -97,7 +97,7 @@ fn Story.status(self, paper: Paper) -> Text {
 
   silent = sites.filter(site => not @has("office gets {destroyed_at(site)}"))
   if not silent.is_empty() {
-    return "destroyed, not certified: no report from {silent.join(", ")}"
+    return "no stored copy, not certified: no report from {silent.join(", ")}"
   }
 
   last_report = sites.filter_map(site => @day_of("office gets {destroyed_at(site)}")).max() else 0

@@ -145,6 +145,15 @@ fn audited_trace(sample: Sample, until: Day) -> Text {
   trace = output.stdout[..at]
   register = output.stdout[at + 1..].lines().map(line => line.words().list().join(" "))
   expect register == auditor.expected_register(sample, trace, until)
+
+  // Whatever the model says, only a certified disposal is called destroyed.
+  for row in register.filter(line => line.contains("destroyed")) {
+    expect sample.files.any(file => {
+      file.papers.any(paper => row.starts_with(paper.name))
+        and trace.contains(" {file.name()}: office certifies the disposal\n")
+    })
+  }
+
   trace
 }
 

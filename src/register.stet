@@ -60,7 +60,7 @@ fn describe_status(status: Status) -> Text {
     :awaiting_order => "awaiting the disposal order"
     :awaiting_destruction(day) => "awaiting destruction, which began on {dates.format(day)}"
     :uncertified(silent) =>
-      "destroyed, not certified: no report from {silent.map(site => site.name).join(", ")}"
+      "no stored copy, not certified: no report from {silent.map(site => site.name).join(", ")}"
     :certified(day) => "destroyed, certified on {dates.format(day)}"
   }
 }

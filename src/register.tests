@@ -42,7 +42,7 @@ test "a move shows every copy" {
 test "each stage of a disposal is shown" {
   expect rows_on("2021-01-02")[0] == "acme | archive | awaiting the disposal order"
   expect rows_on("2021-01-03") == [
-    "acme | none | destroyed, not certified: no report from working, archive, offsite",
+    "acme | none | no stored copy, not certified: no report from working, archive, offsite",
     "  price | working | awaiting destruction, which began on 2021-01-03",
   ]
   expect rows_on("2021-01-06")[1] == "  price | none | destroyed, certified on 2021-01-06"
@@ -97,7 +97,7 @@ test "a transfer that's on its way can bring a document back, but only before th
     """
   rows =
     ["2020-01-19", "2020-01-20", "2020-03-01"].map(date => rows_of("until {date}\n{family}", 13)[1])
-  expect rows[0].starts_with("  price | none | destroyed, not certified")
+  expect rows[0].starts_with("  price | none | no stored copy, not certified")
   expect rows[1].starts_with("  price | archive | awaiting destruction")
   expect rows[2].starts_with("  price | none | destroyed, certified")
 }
