@@ -17,7 +17,7 @@ acme           offsite   kept for retention of acme-prices through 2030-06-15
   acme-prices  archive   kept for retention through 2030-06-15
 birch          offsite   kept for hold lee-v-birch
   birch-term   offsite   kept for hold lee-v-birch
-cedar          none      destroyed, certified on 2024-10-21
+cedar          none      no stored copy, not certified: no report from working, archive
 dune           none      no stored copy, not certified: no report from offsite
 
 HOLD         FAMILY  PLACED      OUTCOME
@@ -68,6 +68,12 @@ There are four nodes: a records office (src/office.stet) and three repositories
   answered and released. It can't recall the order, but a later hold that gets there first outranks it.
 - **Destroying.** A repository erases its copies of the family and keeps a tombstone, which refuses
   any transfer. The office has the others do the same, and certifies when all three have reported.
+- **Stopping.** While any hold stands, however late, the office sends no order to purge. What's left
+  stays where it is, and the office orders the purge on the first day that no hold stands.
+
+**A late hold is no promise that anything survives.** Messages that were already sent can't be
+recalled, and are obeyed. If all three repositories report destruction, the office certifies the
+disposal, even while a hold stands.
 
 ## What's proved, and what's tested
 

@@ -5,7 +5,7 @@ acme           offsite   kept for retention of acme-prices through 2030-06-15
   acme-prices  archive   kept for retention through 2030-06-15
 birch          offsite   kept for hold lee-v-birch
   birch-term   offsite   kept for hold lee-v-birch
-cedar          none      destroyed, certified on 2024-10-21
+cedar          none      no stored copy, not certified: no report from working, archive
 dune           none      no stored copy, not certified: no report from offsite
 
 HOLD         FAMILY  PLACED      OUTCOME

@@ -162,7 +162,9 @@ pub fn Story.expect_punctuality(self, sample: Sample) {
   news = emptied.filter_map(day => day).min()
   for at, site in sites {
     @expect_request([site], "the order to purge", sample.retry_after, day => {
-      is_by(news, day) and not is_by(emptied[at], day)
+      is_by(news, day)
+        and not is_by(emptied[at], day)
+        and not @file.disputes.any(dispute => dispute.stands_on(day))
     })
   }
 
@@ -200,15 +202,34 @@ pub fn Story.expect_punctuality(self, sample: Sample) {
   })
 }
 
+// Rule 8, however long the story.
+pub fn Story.expect_holds_obeyed(self) {
+  for (day, line) in @lines {
+    is_destructive = line.contains("the disposal order") or line.contains("the order to purge")
+    if line.starts_with("office sends") and is_destructive {
+      expect not @file.disputes.any(dispute => dispute.stands_on(day))
+    }
+  }
+}
+
 // Rule 6, for a story that has gone on long after the plan's last date.
 pub fn Story.expect_finished(self) {
   is_held = @file.disputes.any(dispute => {
     dispute.released is none and @acknowledged(dispute) is not none
   })
 
-  expect @has("office certifies the disposal") != is_held
-  for paper in @file.papers {
-    expect @location(paper) == if is_held { "offsite" } else { "none" }
+  // Under a late hold, a disposal is only finished if orders that were already sent get through.
+  is_stopped = not is_held
+    and @file.disputes.any(dispute => dispute.released is none)
+    and not sites.all(site => @has("office gets {destroyed_at(site)}"))
+
+  expect @has("office certifies the disposal") == not (is_held or is_stopped)
+  if is_stopped {
+    expect sites.any(site => @has("office gets {destroyed_at(site)}"))
+  } else {
+    for paper in @file.papers {
+      expect @location(paper) == if is_held { "offsite" } else { "none" }
+    }
   }
 
   // A hold can only lose to an order that was written before it was placed.

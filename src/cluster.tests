@@ -38,6 +38,8 @@ fn Cluster.is_kept(self) -> Bool {
     or @office.holds.any(hold => hold.answer is :acknowledged(_) and not hold.is_released)
 }
 
+fn Cluster.is_held(self) -> Bool { @office.holds.any(hold => not hold.is_released) }
+
 fn Cluster.acknowledged_count(self) -> Int {
   @office.holds.count(hold => hold.answer is :acknowledged(_))
 }
@@ -91,7 +93,10 @@ fn Cluster.take_hostile_step(edit self, edit rng: random.Rng) {
   } else if roll < 15 {
     if @office.holds.size > 0 { @release_hold(rng.between(1, @office.holds.size)) }
   } else if roll < 35 {
-    _ = @send_requests()
+    requests = @send_requests()
+    if @is_held() {
+      expect not requests.any(each => each is :request(_, :dispose(_) | :purge))
+    }
   } else {
     sent = @sent.keys()
     if rng.choice(if roll < 70 { sent.last_items(4) } else { sent[..] }) is some(message) {
@@ -102,12 +107,17 @@ fn Cluster.take_hostile_step(edit self, edit rng: random.Rng) {
 
 // Rule 6, for a network that has healed.
 fn expect_to_finish(edit cluster: Cluster) {
+  before = cluster
   cluster.settle()
   expect cluster.office.holds.all(hold => hold.answer != :unanswered)
   if cluster.is_kept() {
     for id, schedule in cluster.office.schedules {
       expect cluster.copies(id) == [site_by_age(schedule, cluster.today)]
     }
+  } else if cluster.is_held() {
+    // The hold is late. Once the office has heard, what's left stays where it is.
+    expect not cluster.office.emptied.is_empty()
+    if not before.office.emptied.is_empty() { expect cluster.all_copies() == before.all_copies() }
   } else {
     expect cluster.office.certified_on is not none and cluster.has_no_copy()
   }
@@ -170,6 +180,12 @@ test "a race is won by whichever reaches the contract first" {
   cluster.settle()
   answer: Answer = if hold_wins { :acknowledged(4) } else { :too_late(4) }
   expect cluster.office.holds[0].answer == answer
-  expect cluster.copies(0) == if hold_wins { [Site.offsite][..] } else { [] }
-  expect cluster.copies(1) == if hold_wins { [Site.archive][..] } else { [] }
+
+  // A late hold only saves the copies that the order didn't reach.
+  expect cluster.copies(0) == if hold_wins { [Site.offsite] } else { [Site.working] }
+  expect cluster.copies(1) == if hold_wins { [Site.archive] } else { [Site.working] }
+
+  cluster.release_hold(1)
+  cluster.settle()
+  expect cluster.office.certified_on == 4 and cluster.has_no_copy()
 }

@@ -92,7 +92,7 @@ test "a trace tells how an order and a hold chased a moving contract" with scena
     archive after 1 day
     offsite after 9 years
     contract acme signed 2020-01-01 keep 1 day
-    hold h placed 2020-01-04
+    hold h placed 2020-01-04 released 2020-01-06
     """
   story = """
     2020-01-02 acme: office sends working the order to move acme
@@ -179,8 +179,48 @@ test "everything is done on its day, and finished in the end" (seed: u32) with s
       so_far.expect_punctuality(sample)
 
       story = Story(file, whole, much_later)
+      story.expect_holds_obeyed()
       story.expect_finished()
       expect so_far.is_start_of(story)
     }
+  })
+}
+
+test "a late hold stops the order that's due on its day, and its release sends it" with scenarios {
+  input = """
+    until 2020-12-31
+    archive after 1 year
+    offsite after 12 months
+    contract dune signed 2020-01-01 keep 10 days
+    hold lee placed 2020-01-14 released 2020-02-01
+    """
+  stdout = """
+    2020-01-12 dune: office sends working the disposal order
+    2020-01-13 dune: working gets the disposal order
+    2020-01-13 dune: working sends office word that the family is destroyed at working
+    2020-01-14 dune: a reviewer places hold lee
+    2020-01-14 dune: office gets word that the family is destroyed at working
+    2020-02-01 dune: a reviewer releases hold lee
+    2020-02-01 dune: office sends archive the order to purge
+    2020-02-01 dune: office sends offsite the order to purge
+    2020-02-02 dune: archive gets the order to purge
+    2020-02-02 dune: archive sends office word that the family is destroyed at archive
+    2020-02-02 dune: offsite gets the order to purge
+    2020-02-02 dune: offsite sends office word that the family is destroyed at offsite
+    2020-02-03 dune: office gets word that the family is destroyed at archive
+    2020-02-03 dune: office gets word that the family is destroyed at offsite
+    2020-02-03 dune: office certifies the disposal
+
+    Register on 2020-12-31
+
+    DOCUMENT  LOCATION  STATUS
+    dune      none      destroyed, certified on 2020-02-03
+
+    HOLD  FAMILY  PLACED      OUTCOME
+    lee   dune    2020-01-14  TOO LATE: destruction began on 2020-01-13, released on 2020-02-01
+
+    """
+  with_tool(() => {
+    expect run_command("--trace", input: input) == CommandResult { stdout }
   })
 }

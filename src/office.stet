@@ -22,6 +22,13 @@ pub type Office {
   pub readonly holds: List<Hold> = [],    // Hold number n is at index n - 1.
   pub readonly emptied: List<Site> = [],  // The repositories that have reported destruction.
   pub readonly certified_on: Day? = none,
+  standing: Size = 0,  // How many holds stand, so that a retry needn't look through them all.
+}
+  claim @standing == @holds.count(hold => not hold.is_released)
+
+// A hold stands until it's released, whatever its answer.
+pub spec fn has_standing_hold(office: Office) -> Bool {
+  any hold in office.holds { not hold.is_released }
 }
 
 pub fn Office.new(schedules: [Schedule]) -> Office {
@@ -30,10 +37,14 @@ pub fn Office.new(schedules: [Schedule]) -> Office {
 
 pub fn Office.place_hold(edit self, today: Day) -> HoldNumber {
   @holds.push(Hold { answer: if @emptied.is_empty() { :unanswered } else { :too_late(today) } })
+  @standing += 1
   @holds.size
 }
 
-pub fn Office.release_hold(edit self, number: HoldNumber) { @holds[number - 1].is_released = true }
+pub fn Office.release_hold(edit self, number: HoldNumber) {
+  if not @holds[number - 1].is_released { @standing -= 1 }
+  @holds[number - 1].is_released = true
+}
 
 // A released hold has to be answered too. Otherwise the office couldn't tell, once the family was
 // destroyed, whether that hold had been too late.
@@ -44,7 +55,9 @@ fn Office.may_dispose(self, today: Day) -> Bool {
 
 pub spec fn is_called_for(office: Office, message: Message, today: Day) -> Bool {
   :request(site, request) = message else return false
-  if office.emptied.size > 0 { return request == :purge and not office.emptied.has(site) }
+  if office.emptied.size > 0 {
+    return request == :purge and not office.emptied.has(site) and not has_standing_hold(office)
+  }
 
   match request {
     :move(document) => office.locations.get(document) == site
@@ -77,6 +90,8 @@ pub fn Office.requests(self, today: Day) -> List<Message> {
 
   var requests = List<Message>()
   if not @emptied.is_empty() {
+    if @standing > 0 { return requests }  // Even a late hold stops the purge.
+
     for site in Site.all {
       if not @emptied.has(site) { requests.push(:request(site, :purge)) }
     }

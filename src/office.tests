@@ -62,3 +62,24 @@ test "news of destruction makes unanswered holds and later ones too late" {
   _ = office.place_hold(9)
   expect office.holds.map(hold => hold.answer) == [:acknowledged(2), :too_late(8), :too_late(9)]
 }
+
+test "no purge is ordered until the last late hold is released, and no move either" {
+  var office = Office([kept_through(5)])
+  first = office.place_hold(7)
+  office.receive(:archive, :destroyed, 8)
+  expect office.requests(8) == []
+
+  second = office.place_hold(9)
+  for _ in 0..2 { office.release_hold(first) }
+  expect office.requests(3000) == []
+
+  office.release_hold(second)
+  expect office.requests(3000) == [:request(:working, :purge), :request(:offsite, :purge)]
+}
+
+test "a late hold doesn't stop the certificate" {
+  var office = Office([kept_through(5)])
+  _ = office.place_hold(7)
+  for site in Site.all { office.receive(site, :destroyed, 8) }
+  expect office.certified_on == 8
+}

@@ -19,6 +19,8 @@ pub fn Dispute.is_released_by(self, day: Day) -> Bool {
   @released is some(released) and released <= day
 }
 
+pub fn Dispute.stands_on(self, day: Day) -> Bool { @placed <= day and not @is_released_by(day) }
+
 pub data Sample {
   archive_after: Int,
   offsite_after: Int,

@@ -61,6 +61,34 @@ test "a certificate waits for a repository that's down" {
   expect run_until("2022-01-09", outage).office.certified_on is not none
 }
 
+// The days on which the office orders working to purge. It's down for all of them.
+fn purge_days(hold: Str) -> List<Text> {
+  parsed = plan.parse("""
+    until 2021-01-20
+    archive after 1 year
+    offsite after 20 years
+    outage working from 2021-01-01 through 2021-12-31
+    contract acme signed 2010-01-01 keep through 2021-01-01
+    {hold}
+    """)
+  var days = List<Text>()
+  _ = run(parsed, parsed.families[0], random.new(1), (today, event) => {
+    if event is :posted(none, :request(:working, :purge), _) { days.push(dates.format(today)[5..]) }
+  })
+
+  days
+}
+
+test purge_days {
+  ""                         => ["01-04", "01-11", "01-18"]
+  "hold h placed 2021-01-04" => []
+  "hold h placed 2021-01-11" => ["01-04"]
+  "hold h placed 2021-01-12" => ["01-04", "01-11"]
+  "hold h placed 2021-01-05 released 2021-01-06" => ["01-04", "01-06", "01-13", "01-20"]
+  "hold h placed 2021-01-05 released 2021-01-05" => ["01-04", "01-11", "01-18"]
+  "hold h placed 2021-01-11 released 2021-01-11" => ["01-04", "01-11", "01-18"]
+}
+
 test "one hold can hand over to another on the same day, whatever is lost" (seed: u16) {
   cluster = run_until(
     "2040-12-31",
@@ -88,8 +116,12 @@ test "a close race goes both ways, and the answer always matches what happened" 
       expect cluster.copies(0) == [:archive] and cluster.copies(1) == [:archive]
     } else {
       expect cluster.office.holds[0].answer is :too_late(_)
-      expect cluster.office.certified_on is not none
-      expect Site.all.all(site => cluster.repository(site).stages == [:gone, :gone])
+      expect cluster.copies(0) == [] and cluster.copies(1) == [:working]
+      expect cluster.office.certified_on is none
+
+      released = run_until("2029-01-01", "{lines} released 2025-01-01", seed)
+      expect released.office.certified_on is not none
+      expect Site.all.all(site => released.repository(site).stages == [:gone, :gone])
     }
   }
 

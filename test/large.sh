@@ -9,27 +9,34 @@ awk 'BEGIN {
   for (i = 0; i < 20000; i++) {
     print "contract c" i " signed 2010-01-10 keep 3 years"
     print "amendment a" i " signed 2010-01-20 keep through 2017-01-14"
-    printf "hold h placed 2017-01-%02d\n", 6 + i % 20
+    printf "hold h placed 2017-01-%02d released 2060-01-02\n", 6 + i % 20
   }
 }' > plan
 "$PROGRAM" plan > register
 
-# A family whose hold was acknowledged is whole and offsite, and every other is certified as gone.
+# A family whose hold was acknowledged is whole and offsite. Every other is certified as gone, or its
+# disposal has stopped partway.
 awk '
   $1 ~ /^[ca][0-9]+$/ {
     family = substr($1, 2)
     if ($0 ~ / offsite +kept for hold h$/) kept[family]++
     if ($0 ~ / none +destroyed, certified on /) gone[family]++
+    if ($0 ~ / (no stored copy, not certified: |awaiting destruction, )/) stopped[family]++
   }
   $1 == "h" {
     family = substr($2, 2)
     raced = $3 > "2017-01-15"
     if ($4 == "acknowledged" && kept[family] == 2) { if (raced) won++; else early++ }
     else if ($4 == "TOO" && gone[family] == 2 && raced) lost++
+    else if ($4 == "TOO" && stopped[family] == 2 && raced) lost++
     else { print "wrong: " $0; wrong++ }
   }
   END { exit !(!wrong && early == 10000 && won > 1000 && lost > 1000 && won + lost == 10000) }
 ' register
+
+# Once the holds are released, every disposal is certified.
+"$PROGRAM" plan --until 2070-01-01 > register
+[ "$(grep -c ' none  *destroyed, certified on ' register)" = 40000 ]
 
 # The whole calendar, with a retry every day and no message ever arriving.
 "$PROGRAM" > register <<PLAN
