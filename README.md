@@ -17,7 +17,7 @@ acme           offsite   kept for retention of acme-prices through 2030-06-15
   acme-prices  archive   kept for retention through 2030-06-15
 birch          offsite   kept for hold lee-v-birch
   birch-term   offsite   kept for hold lee-v-birch
-cedar          none      no stored copy, not certified: no report from working, archive
+cedar          none      no stored copy, not certified: purging stopped for late hold cedar-claim
 dune           none      no stored copy, not certified: no report from offsite
 
 HOLD         FAMILY  PLACED      OUTCOME
@@ -74,6 +74,16 @@ There are four nodes: a records office (src/office.stet) and three repositories
 **A late hold is no promise that anything survives.** Messages that were already sent can't be
 recalled, and are obeyed. If all three repositories report destruction, the office certifies the
 disposal, even while a hold stands.
+
+The register says "destroyed" only of a certified disposal. From the start of destruction until the
+certificate, a document's status is one of these:
+
+| Stored copy | A hold stands | Status |
+|-|-|-|
+| yes | yes | `kept for late hold lee; late hold tax` |
+| no | yes | `no stored copy, not certified: purging stopped for late hold lee` |
+| yes | no | `awaiting destruction, which began on DATE` |
+| no | no | `no stored copy, not certified: no report from working, offsite` |
 
 ## What's proved, and what's tested
 

@@ -5,7 +5,7 @@ acme           offsite   kept for retention of acme-prices through 2030-06-15
   acme-prices  archive   kept for retention through 2030-06-15
 birch          offsite   kept for hold lee-v-birch
   birch-term   offsite   kept for hold lee-v-birch
-cedar          none      no stored copy, not certified: no report from working, archive
+cedar          none      no stored copy, not certified: purging stopped for late hold cedar-claim
 dune           none      no stored copy, not certified: no report from offsite
 
 HOLD         FAMILY  PLACED      OUTCOME

@@ -91,12 +91,21 @@ fn Story.status(self, paper: Paper) -> Text {
     return "kept for {reasons.join("; ")}"
   }
 
+  late = @placed_disputes()
+    .filter(dispute => dispute.stands_on(@until))
+    .map(dispute => "late hold {dispute.name}")
+    .join("; ")
   if @location(paper) != "none" {
+    if late != "" { return "kept for {late}" }
     return "awaiting destruction, which began on {dates.format(began)}"
   }
 
   silent = sites.filter(site => not @has("office gets {destroyed_at(site)}"))
   if not silent.is_empty() {
+    if late != "" {
+      return "no stored copy, not certified: purging stopped for {late}"
+    }
+
     return "no stored copy, not certified: no report from {silent.join(", ")}"
   }
 

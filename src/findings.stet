@@ -3,7 +3,7 @@
 import ./cluster { Cluster, began_destruction_on, has_begun_destruction, has_copy, is_intact }
 import ./plan { Document, Family }
 import ./protocol { Day, DocumentId, Site }
-import ./simulation { follows_plan, is_released_by }
+import ./simulation { follows_plan, is_held_on, is_released_by, stands_on }
 
 pub type Reason =
   | hold(name: Text)
@@ -16,6 +16,8 @@ pub type Status =
   | kept(List<Reason>)
   | awaiting_order
   | awaiting_destruction(began: Day)
+  | kept_late(holds: List<Text>)  // Destruction has begun, but a copy is left and holds stand.
+  | stopped(holds: List<Text>)    // The same, with no copy.
   | uncertified(silent: List<Site>)
   | certified(Day)
 
@@ -77,6 +79,22 @@ spec fn cites_retention(reasons: [Reason], document: Document, family: Family, t
   }
 }
 
+spec fn names_standing_holds(names: [Text], family: Family, today: Day) -> Bool {
+  names == family.holds.filter(planned => stands_on(planned, today)).map(planned => planned.name)
+}
+
+// These are the holds that stand, in order, and each came too late for a disposal that's
+// unfinished.
+spec fn are_late_holds(names: [Text], family: Family, cluster: Cluster) -> Bool {
+  names.size > 0
+    and names_standing_holds(names, family, cluster.today)
+    and has_begun_destruction(cluster)
+    and cluster.office.certified_on is none
+    and every hold in cluster.office.holds {
+      hold.is_released or hold.answer is not :acknowledged(_)
+    }
+}
+
 spec fn is_true_status(status: Status, id: DocumentId, family: Family, cluster: Cluster) -> Bool {
   document = family.documents.get(id) else return false
   office = cluster.office
@@ -97,8 +115,12 @@ spec fn is_true_status(status: Status, id: DocumentId, family: Family, cluster: 
       and every planned in family.holds {
         cluster.today < planned.placed or is_released_by(planned, cluster.today)
       }
-    :awaiting_destruction(day) => has_any_copy and began_destruction_on(cluster, day)
+    :awaiting_destruction(day) =>
+      has_any_copy and began_destruction_on(cluster, day) and not is_held_on(family, cluster.today)
+    :kept_late(holds) => has_any_copy and are_late_holds(holds, family, cluster)
+    :stopped(holds) => not has_any_copy and are_late_holds(holds, family, cluster)
     :uncertified(silent) => not has_any_copy
+      and not is_held_on(family, cluster.today)
       and has_begun_destruction(cluster)
       and office.certified_on is none
       and silent.size > 0
@@ -116,8 +138,12 @@ pub fn statuses(family: Family, cluster: Cluster) -> List<Status> {
   last = family.documents.max_by(document => document.schedule.keep_through)
     else panic("a family has a contract")
   holds = hold_reasons(family, cluster)
+  standing = standing_holds(family, cluster)
   var all = List<Status>()
-  for id in 0..family.documents.size { all.push(status(id, last, holds, family, cluster)) }
+  for id in 0..family.documents.size {
+    all.push(status(id, last, holds, standing, family, cluster))
+  }
+
   all
 }
 
@@ -126,18 +152,25 @@ fn status(
   id: DocumentId,
   last: Document,
   holds: [Reason],
+  standing: [Text],
   family: Family,
   cluster: Cluster,
 ) -> Status {
   proved require follows_plan(cluster, family) and is_kept_longest(last, family)
   proved require if is_intact(cluster) { are_hold_reasons(holds, family, cluster) }
+  proved require names_standing_holds(standing, family, cluster.today)
   claim is_true_status(result, id, family, cluster)
 
   document = family.documents[id]
   if document.signed > cluster.today { return :unsigned(document.signed) }
   if cluster.office.certified_on is some(day) { return :certified(day) }
   if cluster.destruction_began_on() is some(day) {
-    if not cluster.copies(id).is_empty() { return :awaiting_destruction(day) }
+    is_stored = not cluster.copies(id).is_empty()
+    if not standing.is_empty() {
+      return if is_stored { :kept_late(standing) } else { :stopped(standing) }
+    }
+
+    if is_stored { return :awaiting_destruction(day) }
     return :uncertified(Site.all.filter(site => not cluster.office.emptied.has(site)))
   }
 
@@ -171,6 +204,18 @@ fn hold_reasons(family: Family, cluster: Cluster) -> List<Reason> {
   }
 
   reasons
+}
+
+fn standing_holds(family: Family, cluster: Cluster) -> List<Text> {
+  proved require follows_plan(cluster, family)
+  claim names_standing_holds(result, family, cluster.today)
+
+  var names = List<Text>()
+  for index, hold in cluster.office.holds {
+    if not hold.is_released { names.push(family.holds[index].name) }
+  }
+
+  names
 }
 
 fn retention_reasons(document: Document, last: Document, today: Day) -> List<Reason> {

@@ -224,3 +224,35 @@ test "a late hold stops the order that's due on its day, and its release sends i
     expect run_command("--trace", input: input) == CommandResult { stdout }
   })
 }
+
+test "a late hold saves nothing once the orders to purge have gone out" with scenarios {
+  input = """
+    until 2022-06-01
+    archive after 2 years
+    offsite after 5 years
+    delay 3 to 3 days
+    contract birch signed 2015-03-01 keep 7 years
+    amendment birch-term signed 2021-01-15 keep 1 year
+    hold lee placed 2022-03-08
+    contract cedar signed 2015-03-01 keep 7 years
+    amendment cedar-term signed 2021-01-15 keep 1 year
+    hold lee placed 2022-03-09
+    """
+  stdout = """
+    Register on 2022-06-01
+
+    DOCUMENT      LOCATION  STATUS
+    birch         none      no stored copy, not certified: purging stopped for late hold lee
+      birch-term  working   kept for late hold lee
+    cedar         none      destroyed, certified on 2022-03-14
+      cedar-term  none      destroyed, certified on 2022-03-14
+
+    HOLD  FAMILY  PLACED      OUTCOME
+    lee   birch   2022-03-08  TOO LATE: destruction began on 2022-03-05
+    lee   cedar   2022-03-09  TOO LATE: destruction began on 2022-03-05
+
+    """
+  with_tool(() => {
+    expect run_command("", input: input) == CommandResult { stdout }
+  })
+}

@@ -59,6 +59,9 @@ fn describe_status(status: Status) -> Text {
     :kept(reasons) => "kept for {reasons.map(describe_reason).join("; ")}"
     :awaiting_order => "awaiting the disposal order"
     :awaiting_destruction(day) => "awaiting destruction, which began on {dates.format(day)}"
+    :kept_late(holds) => "kept for {describe_late_holds(holds)}"
+    :stopped(holds) =>
+      "no stored copy, not certified: purging stopped for {describe_late_holds(holds)}"
     :uncertified(silent) =>
       "no stored copy, not certified: no report from {silent.map(site => site.name).join(", ")}"
     :certified(day) => "destroyed, certified on {dates.format(day)}"
@@ -73,6 +76,8 @@ fn describe_reason(reason: Reason) -> Text {
     :retention_of(name, day) => "retention of {name} through {dates.format(day)}"
   }
 }
+
+fn describe_late_holds(names: [Text]) -> Text { names.map(name => "late hold {name}").join("; ") }
 
 fn describe_outcome(outcome: Outcome) -> Text {
   match outcome {

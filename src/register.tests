@@ -63,10 +63,73 @@ test "each stage of a hold is shown" {
   ]
 }
 
-test "a late hold is shown as soon as it has lost, and is never a reason for keeping" {
+test "a late hold is shown as soon as it has lost, and keeps only what's left" {
   rows = rows_on(each("2021-01-03", "2021-01-04", "2030-01-01"), "hold h placed 2021-01-03")
   expect rows[2] == "h | acme | 2021-01-03 | TOO LATE: destruction began on 2021-01-03"
-  expect not rows[1].contains("kept")
+  expect rows[..2] == [
+    "acme | none | no stored copy, not certified: purging stopped for late hold h",
+    "  price | working | kept for late hold h",
+  ]
+}
+
+// Destruction begins on 2022-03-03, and the amendment outlives its contract through an outage.
+fn rows_after_outage(until: Str, holds: Str) -> List<Text> {
+  rows_of("""
+    until {until}
+    archive after 2 years
+    offsite after 5 years
+    outage working from 2022-02-01 through 2023-02-28
+    contract acme signed 2015-03-01 keep 7 years
+    amendment acme-prices signed 2021-01-15 keep 1 year
+    {holds}
+    """)
+}
+
+test "a late hold keeps an amendment that has outlived its contract" {
+  expect rows_after_outage("2024-01-01", "hold lee placed 2022-04-01") == [
+    "acme | none | no stored copy, not certified: purging stopped for late hold lee",
+    "  acme-prices | working | kept for late hold lee",
+    "lee | acme | 2022-04-01 | TOO LATE: destruction began on 2022-03-03",
+  ]
+}
+
+test "every late hold that stands is named, in the order of the holds table" {
+  holds = """
+    hold tax placed 2022-06-01
+    hold lee placed 2022-04-01
+    hold audit placed 2022-03-20 released 2022-05-01
+    hold later placed 2024-01-02
+    """
+  too_late = "TOO LATE: destruction began on 2022-03-03"
+  expect rows_after_outage("2024-01-01", holds) == [
+    "acme | none | no stored copy, not certified: purging stopped for late hold lee; late hold tax",
+    "  acme-prices | working | kept for late hold lee; late hold tax",
+    "audit | acme | 2022-03-20 | {too_late}, released on 2022-05-01",
+    "lee | acme | 2022-04-01 | {too_late}",
+    "tax | acme | 2022-06-01 | {too_late}",
+  ]
+}
+
+test "one late hold can hand over to another, and the purge follows the last release" {
+  holds = """
+    hold lee placed 2022-04-01 released 2023-09-01
+    hold tax placed 2023-09-01 released 2023-11-01
+    """
+  too_late = "TOO LATE: destruction began on 2022-03-03"
+  expect rows_after_outage("2024-01-01", holds) == [
+    "acme | none | destroyed, certified on 2023-11-03",
+    "  acme-prices | none | destroyed, certified on 2023-11-03",
+    "lee | acme | 2022-04-01 | {too_late}, released on 2023-09-01",
+    "tax | acme | 2023-09-01 | {too_late}, released on 2023-11-01",
+  ]
+}
+
+test "a late hold doesn't stand on its release day" {
+  expect rows_after_outage("2022-05-01", "hold lee placed 2022-04-01 released 2022-05-01") == [
+    "acme | none | no stored copy, not certified: no report from working",
+    "  acme-prices | working | awaiting destruction, which began on 2022-03-03",
+    "lee | acme | 2022-04-01 | TOO LATE: destruction began on 2022-03-03, released on 2022-05-01",
+  ]
 }
 
 test "only the holds that stand are given as reasons, each by its own name" {

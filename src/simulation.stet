@@ -62,6 +62,14 @@ pub spec fn is_released_by(hold: PlannedHold, day: Day) -> Bool {
   hold.released is some(released) and released <= day
 }
 
+pub spec fn stands_on(hold: PlannedHold, day: Day) -> Bool {
+  hold.placed <= day and not is_released_by(hold, day)
+}
+
+pub spec fn is_held_on(family: Family, day: Day) -> Bool {
+  any hold in family.holds { stands_on(hold, day) }
+}
+
 // The office has the plan's dates, and just the holds that the plan has placed and released so far.
 pub spec fn follows_plan(cluster: Cluster, family: Family) -> Bool {
   office = cluster.office

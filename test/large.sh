@@ -21,7 +21,8 @@ awk '
     family = substr($1, 2)
     if ($0 ~ / offsite +kept for hold h$/) kept[family]++
     if ($0 ~ / none +destroyed, certified on /) gone[family]++
-    if ($0 ~ / (no stored copy, not certified: |awaiting destruction, )/) stopped[family]++
+    if ($0 ~ / none +no stored copy, not certified: purging stopped for late hold h$/) stopped[family]++
+    if ($2 != "none" && $0 ~ / kept for late hold h$/) stopped[family]++
   }
   $1 == "h" {
     family = substr($2, 2)

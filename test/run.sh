@@ -32,7 +32,7 @@ Register on 2030-01-01
 
 DOCUMENT  LOCATION  STATUS
 kept      offsite   kept for hold early
-lost      none      no stored copy, not certified: no report from working, archive
+lost      none      no stored copy, not certified: purging stopped for late hold late
 
 HOLD   FAMILY  PLACED      OUTCOME
 early  kept    2015-01-02  acknowledged on 2015-01-04
