@@ -27,3 +27,16 @@ expect_status() {
 expect_status 2013-01-01 'offsite  *kept for retention through 2013-01-01$'
 expect_status 2013-01-02 'offsite  *awaiting the disposal order$'
 expect_status 2030-01-01 'none  *destroyed, certified on 2013-01-06$'
+
+# An outage keeps a purge unfinished, while 300,000 late holds come and go on different days. The
+# last one stays.
+awk 'function date(n) { return sprintf("%d-%02d-%02d", 2100 + n / 336, 1 + n / 28 % 12, 1 + n % 28) }
+BEGIN {
+  print "until 9999-12-31\narchive after 1 year\noffsite after 20 years\nretry after 1 day"
+  print "outage working from 2013-01-01 through 9999-12-31"
+  print "contract c signed 2010-01-01 keep 3 years\namendment a signed 2013-01-01 keep 0 days"
+  for (i = 0; i < 300000; i++) print "hold h" i " placed " date(3 * i) " released " date(3 * i + 1)
+  print "hold last placed 9000-01-01"
+}' > plan
+timeout 30 "$PROGRAM" plan > register
+grep -q '^  a  *working  *kept for late hold last$' register
