@@ -1,6 +1,6 @@
 // The office and the three repositories together, for one family. The network is left outside: any
 // message that has ever been sent may be delivered at any time, any number of times, or never.
-import ./office { Office, Schedule }
+import ./office { Office, Schedule, has_standing_hold }
 import ./protocol { Day, DocumentId, HoldNumber, Message, Site, contract }
 import ./repository { Repository, Response, Stage }
 
@@ -80,6 +80,19 @@ pub type Cluster {
       }
     }
   }
+
+  // Whatever the step, no order to purge is written while a hold stands.
+  claim every method {
+    every site: Site {
+      if @sent.has(:request(site, :purge)) and not (old @sent).has(:request(site, :purge)) {
+        not has_standing_hold(@office)
+      }
+    }
+  }
+
+pub spec fn orders_destruction(message: Message) -> Bool {
+  message is :request(_, :dispose(_) | :purge)
+}
 
 // A disposal order has been sent, to whichever repository, that releases the holds through
 // `number`.
@@ -245,6 +258,11 @@ pub fn Cluster.release_hold(edit self, number: HoldNumber) {
 pub fn Cluster.send_requests(edit self) -> List<Message> {
   claim @today == old @today and @office == old @office
   claim never panics
+
+  // Rule 8. While any hold stands, nothing that's sent orders destruction.
+  claim if has_standing_hold(@office) {
+    every message in result { not orders_destruction(message) }
+  }
 
   requests = @office.requests(@today)
   @sent.extend(requests)

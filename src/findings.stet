@@ -1,7 +1,7 @@
 // What the register has to say about each document and hold, before it's put into words. It goes by
 // what's really in the repositories, which may be ahead of what the office has heard.
 import ./cluster { Cluster, began_destruction_on, has_begun_destruction, has_copy, is_intact }
-import ./plan { Document, Family }
+import ./plan { Document, Family, PlannedHold }
 import ./protocol { Day, DocumentId, Site }
 import ./simulation { follows_plan, is_held_on, is_released_by, stands_on }
 
@@ -79,15 +79,15 @@ spec fn cites_retention(reasons: [Reason], document: Document, family: Family, t
   }
 }
 
-spec fn names_standing_holds(names: [Text], family: Family, today: Day) -> Bool {
-  names == family.holds.filter(planned => stands_on(planned, today)).map(planned => planned.name)
+spec fn names_standing_holds(names: [Text], holds: [PlannedHold], today: Day) -> Bool {
+  names == holds.filter(planned => stands_on(planned, today)).map(planned => planned.name)
 }
 
 // These are the holds that stand, in order, and each came too late for a disposal that's
 // unfinished.
 spec fn are_late_holds(names: [Text], family: Family, cluster: Cluster) -> Bool {
   names.size > 0
-    and names_standing_holds(names, family, cluster.today)
+    and names_standing_holds(names, family.holds, cluster.today)
     and has_begun_destruction(cluster)
     and cluster.office.certified_on is none
     and every hold in cluster.office.holds {
@@ -158,7 +158,7 @@ fn status(
 ) -> Status {
   proved require follows_plan(cluster, family) and is_kept_longest(last, family)
   proved require if is_intact(cluster) { are_hold_reasons(holds, family, cluster) }
-  proved require names_standing_holds(standing, family, cluster.today)
+  proved require names_standing_holds(standing, family.holds, cluster.today)
   claim is_true_status(result, id, family, cluster)
 
   document = family.documents[id]
@@ -208,13 +208,18 @@ fn hold_reasons(family: Family, cluster: Cluster) -> List<Reason> {
 
 fn standing_holds(family: Family, cluster: Cluster) -> List<Text> {
   proved require follows_plan(cluster, family)
-  claim names_standing_holds(result, family, cluster.today)
+  claim names_standing_holds(result, family.holds, cluster.today)
 
   var names = List<Text>()
   for index, hold in cluster.office.holds {
+    invariant names_standing_holds(names, family.holds[..index], cluster.today)
+
     if not hold.is_released { names.push(family.holds[index].name) }
   }
 
+  spec placed = cluster.office.holds.size
+  prove family.holds == family.holds[..placed] + family.holds[placed..]
+  prove names_standing_holds([], family.holds[placed..], cluster.today)
   names
 }
 

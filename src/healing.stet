@@ -1,7 +1,7 @@
 // Rule 6: from any state that a cluster can reach, the work is finished once the network delivers.
 // The command never calls this module. It's a proof, which drives the nodes' real code.
 import ./cluster { Cluster, has_begun_destruction, has_copy, releases, stage }
-import ./office { Schedule, is_called_for }
+import ./office { Schedule, has_standing_hold, is_called_for }
 import ./protocol { Day, Message, Site, contract }
 
 part proofs/healing
@@ -17,6 +17,10 @@ spec fn site_by_age(schedule: Schedule, today: Day) -> Site {
 spec fn is_kept(cluster: Cluster) -> Bool {
   (any schedule in cluster.office.schedules { cluster.today <= schedule.keep_through })
     or any hold in cluster.office.holds { hold.answer is :acknowledged(_) and not hold.is_released }
+}
+
+spec fn is_stopped(cluster: Cluster) -> Bool {
+  any hold in cluster.office.holds { hold.answer is :too_late(_) and not hold.is_released }
 }
 
 // The network heals for five rounds of the office's requests.
@@ -38,8 +42,13 @@ pub fn heal(edit cluster: Cluster, take strays: Strays) {
     }
   }
 
-  // Otherwise its disposal is certified.
-  claim is_kept(cluster) or cluster.office.certified_on is not none
+  // Otherwise its disposal is certified, unless a late hold has stopped it.
+  claim is_kept(cluster) or is_stopped(cluster) or cluster.office.certified_on is not none
+
+  // Once no hold stands, a disposal that has begun is finished.
+  claim if has_begun_destruction(old cluster) and not has_standing_hold(old cluster.office) {
+    cluster.office.certified_on is not none
+  }
 
   for round in 0..5 {
     invariant is_later(old cluster, cluster) and has_had_rounds(cluster, round)

@@ -8,6 +8,8 @@ pub fn Retries.new(interval: Days) -> Retries { Retries { interval } }
 
 // Given every outstanding request, returns those to send today, and forgets any others.
 pub fn Retries.pick(edit self, outstanding: [Message], today: Day) -> List<Message> {
+  claim every request in result { outstanding.has(request) }
+
   earlier = replace(edit @due, Map())
   var picked = List<Message>()
   for request in outstanding {

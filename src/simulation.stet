@@ -1,6 +1,6 @@
 // Takes one family through the calendar, skipping the days on which nothing happens.
 import random
-import ./cluster { Cluster, is_intact }
+import ./cluster { Cluster, is_intact, orders_destruction }
 import ./network { Conditions, Network }
 import ./plan { Family, Plan, PlannedHold, has_holds_in_order }
 import ./protocol { Day, HoldNumber, Message, Site }
@@ -149,7 +149,8 @@ fn Simulation.next_busy_day(self) -> Day? {
   [next_appointment, @network.next_arrival(), @retries.next_due()].filter_map(day => day).min()
 }
 
-// The office writes last, so it never orders a disposal on the day that a hold is placed.
+// The office writes last, so it never orders a disposal or a purge on the day that a hold is
+// placed.
 fn Simulation.live<E>(edit self, today: Day, observe: fn(Event) fails E) {
   proved require @kept >= @calendar.size or today <= @calendar[@kept].0
   claim @family == old @family
@@ -173,6 +174,19 @@ fn Simulation.live<E>(edit self, today: Day, observe: fn(Event) fails E) {
   if @cluster.office.certified_on == today { observe(:certified) }
 
   proof keeping_follows_plan(@cluster, @family, @calendar, @kept)
+  @post_requests(observe)
+}
+
+fn Simulation.post_requests<E>(edit self, observe: fn(Event) fails E) {
+  proved require follows_plan(@cluster, @family)
+  claim @family == old @family
+
+  // Rule 8, in the plan's terms, for first orders and repeated ones alike.
+  claim before Network.post(_, message, day) {
+    day == old @cluster.today and not (orders_destruction(message) and is_held_on(old @family, day))
+  }
+
+  today = @cluster.today
   for request in @retries.pick(@cluster.send_requests(), today) {
     observe(:posted(none, request, @network.post(request, today)))
   }

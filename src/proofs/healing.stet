@@ -115,7 +115,7 @@ spec fn has_had_rounds(cluster: Cluster, rounds: Int) -> Bool {
     and (rounds < 2 or every document in 0..office.locations.size { is_at_rest(cluster, document) })
     and (rounds < 3 or every hold in office.holds { hold.answer != :unanswered })
     and (rounds < 4 or is_kept(cluster) or office.emptied.size > 0)
-    and (rounds < 5 or is_kept(cluster) or office.certified_on is not none)
+    and (rounds < 5 or is_kept(cluster) or is_stopped(cluster) or office.certified_on is not none)
 }
 
 proof fn stays_done(before: Cluster, after: Cluster, request: Message) {
@@ -153,7 +153,7 @@ proof fn each_round_gets_further(before: Cluster, after: Cluster, round: Int) {
     }
   }
 
-  if office.emptied.size > 0 {
+  if office.emptied.size > 0 and not has_standing_hold(office) {
     prove is_done(after, :request(:working, :purge))
     prove is_done(after, :request(:archive, :purge))
     prove is_done(after, :request(:offsite, :purge))
