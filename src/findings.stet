@@ -217,9 +217,8 @@ fn standing_holds(family: Family, cluster: Cluster) -> List<Text> {
     if not hold.is_released { names.push(family.holds[index].name) }
   }
 
-  spec placed = cluster.office.holds.size
-  prove family.holds == family.holds[..placed] + family.holds[placed..]
-  prove names_standing_holds([], family.holds[placed..], cluster.today)
+  // The plan's other holds are yet to be placed.
+  prove names_standing_holds([], family.holds[cluster.office.holds.size..], cluster.today)
   names
 }
 
