@@ -68,8 +68,9 @@ There are four nodes: a records office (src/office.stet) and three repositories
   answered and released. It can't recall the order, but a later hold that gets there first outranks it.
 - **Destroying.** A repository erases its copies of the family and keeps a tombstone, which refuses
   any transfer. The office has the others do the same, and certifies when all three have reported.
-- **Stopping.** While any hold stands, however late, the office sends no order to purge. What's left
-  stays where it is, and the office orders the purge on the first day that no hold stands.
+- **Stopping.** A hold *stands* from the day that it's placed until it's released, so not on its
+  release day. While any stands, however late, the office sends no order to purge. What's left stays
+  where it is, and the office orders the purge on the first day that no hold stands.
 
 **A late hold is no promise that anything survives.** Messages that were already sent can't be
 recalled, and are obeyed. If all three repositories report destruction, the office certifies the
@@ -101,6 +102,7 @@ and agree on the date, and that memory doesn't run out.
 - The office calls a hold too late only if destruction has begun and no repository acknowledged it.
   It never takes back an answer or a certificate.
 - A hold can only lose to a disposal that was ordered before it was placed.
+- While any hold stands, however late, the office writes no disposal order and no order to purge.
 - Once destruction has begun, its date never changes and no more holds are acknowledged.
 - The start of destruction is dated on the day that it happened, and an acknowledgment or a
   certificate on the day that the office recorded it.
@@ -109,22 +111,29 @@ and agree on the date, and that memory doesn't run out.
 five rounds of the office's requests get through, each request with all the messages that it leads
 to, while any old messages turn up in between. Then every hold is answered. If a retention period or
 an acknowledged hold still keeps the family, each document has one copy, in the repository for its
-age. Otherwise the disposal is certified. That proof takes the requests one after another, with the
-date and the holds standing still. That the simulated network and the retry timers bring the same end
+age. Otherwise the disposal is certified, unless a late hold stands. So once no hold stands, a
+disposal that has begun is certified. That proof takes the requests one after another, with the date
+and the holds standing still. That the simulated network and the retry timers bring the same end
 about is only tested.
 
 **A run follows the plan** (src/simulation.stet). Whenever the office sends requests, and on the
 register's date, it has the plan's dates and exactly the holds that the plan has placed and released
 by then. So on that date the family is whole if an acknowledged hold hasn't been released in the
-plan, or a retention period hasn't ended. This starts from the plan as it was read.
+plan, or a retention period hasn't ended. None of the requests that the office posts, first or
+repeated, orders destruction on a day when one of the plan's holds stands. This starts from the plan
+as it was read.
 
 **The register's findings are true** (src/findings.stet):
 
 - A document that's shown as kept has a copy, and at least one reason. Each reason is true of the
-  hold or the member that it names. The reasons include every hold that's unanswered or unreleased,
-  the document's own period while it runs, and the family's longest while it runs.
+  hold or the member that it names. Until destruction begins, the reasons include every hold that's
+  unanswered or unreleased, the document's own period while it runs, and the family's longest while
+  it runs.
+- From then until the certificate, its status is the one for whether it has a copy and whether a hold
+  stands. The late holds that it names are just those that stand, in order, and none of them is
+  acknowledged.
 - It's shown as awaiting the disposal order only if every period has ended and every hold so far is
-  acknowledged and released, and as destroyed only if it has no copy.
+  acknowledged and released, and as destroyed only if its disposal is certified and it has no copy.
 - A hold is shown as acknowledged just if the office has its acknowledgment, and as too late just if
   it hasn't and destruction has begun. No repository has then acknowledged it, and none ever will.
 
@@ -135,12 +144,14 @@ column are only tested.
 never goes back, and that a hold is placed before it's released. A failure would stop the program.
 That the command always ends, and never stops that way, is only tested.
 
-**Only tested,** besides those: reading the plan and working out its dates; that the office sends and
-repeats each request on the right day; the network's rates and outages; the trace; and the command
-line. Random plans (src/samples.tests) go through the whole command, and a plain model
-(src/auditor.tests) uses the plan and the trace to check every row of the register, and that each
-request goes out when it's due and is repeated until it's answered.
+**Only tested,** besides those: reading the plan, working out its dates and refusing an offsite date
+that comes before the archive date; that the office sends and repeats each request on the right day;
+the network's rates and outages; the trace; and the command line. Random plans (src/samples.tests)
+go through the whole command, and a plain model (src/auditor.tests) uses the plan and the trace to
+check every row of the register, and that each request goes out when it's due and is repeated until
+it's answered.
 
-test/growth.sh times a plan with 150,000 of each kind of line, on a few dates. The office looks over
-a whole family on each day that something happens to it, so one family with tens of thousands of
-members on different dates takes seconds. So do many families that retry for centuries.
+test/growth.sh times a plan with 150,000 of each kind of line, on a few dates, and one with 300,000
+late holds on different dates. Until it hears of destruction, the office looks over a whole family
+on each day that something happens to it, so one family with tens of thousands of members on
+different dates takes seconds. So do many families that retry for centuries.
