@@ -22,6 +22,10 @@ A hold *stands* from the day that it's placed until it's released, so not on its
    has a copy. If it's kept, the register says why. Every reason is true, and no hold that stands is
    left out.
 8. While my hold stands, even a late one, the office orders nothing in that family destroyed.
+9. My matter holds every family that it covers, and no other.
+10. A document that's called secured keeps a copy until I release the matter.
+11. Each signed document under my matter is counted once. It's called lost just if it has no copy,
+    and its last was erased while the hold stood.
 
 ## Other rules
 
@@ -60,6 +64,25 @@ A hold *stands* from the day that it's placed until it's released, so not on its
   period ends before the signing, a hold is released before it's placed, or a period runs past 9999.
 - A plan is refused, at the first such document's line, if a document's offsite date would come before
   its archive date. The dates are compared, and not the periods. Equal dates are fine.
+- A plan is refused at the line of a `covers` that reaches no family, or whose `from` is before its
+  matter's placing or after its release; of a matter that has no `covers`, repeats a matter's name or
+  is released before it's placed; of a party that's repeated within a family; of a `hold` with any
+  matter's name; and of any line that's outside the family or matter that it needs.
+- Three of those mistakes take the whole plan to see: a `covers` that reaches no family, a matter with
+  no `covers`, and a `hold` with a matter's name. The first of them in the plan is reported, but only
+  if there's no mistake of another kind.
+- Only a `matter` or a `contract` line ends a family or a matter. A setting or an outage doesn't.
+- `covers contract` takes a contract's name, and not an amendment's. A contract, a party and a matter
+  may share a name, and are then still three things.
+- A matter may cover a family more than once, even by the same line twice, and still places one hold.
+- A `from` may be the day of the placing or of the release. In the second case the hold never stands.
+- A matter that's placed has its row even if none of its holds is placed yet. Its status speaks only
+  of the holds that are, so it can be `secure` while a family's `from` is still to come.
+- A copy that's erased because its move is finished counts as erased, as does one that's purged. A
+  repository that has no copy of a document erases none when it reports destruction.
+- `--matter` knows every matter in the plan, so one that's yet to be placed has only its headings.
+  A typed hold's name is unknown to it. A mistake in the plan is reported before an unknown name.
+- With `--matter`, the trace has all that happens to each family that it shows, other holds included.
 - Names are compared exactly, so two that differ only in case, or in how an accent is typed, are two
   names.
 - A hold may be placed, and is acknowledged, before its contract is signed.
