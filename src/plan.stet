@@ -1,16 +1,22 @@
 // Reads the plan that reviewers write. README.md describes its lines.
 import ./dates { Period }
+import ./matters { Cover, Matter, MatterId, Target, place_holds }
 import ./network { Conditions, Days, Delay, Outage, Outages, Percent }
 import ./office { Schedule }
 import ./protocol { Day, Site, contract }
 
 pub data Document { name: Text, signed: Day, schedule: Schedule }
-pub data PlannedHold { name: Text, placed: Day, released: Day? }
+
+// A hold that was typed in its family has no matter.
+pub data PlannedHold { name: Text, placed: Day, released: Day?, matter: MatterId? = none }
 
 // The first document is the contract. The holds are in the order that they're placed, which is the
 // order in which the office numbers them.
-pub data Family { documents: List<Document>, holds: List<PlannedHold> = [] }
-  where documents.size > 0
+pub data Family {
+  documents: List<Document>,
+  parties: List<Text> = [],
+  holds: List<PlannedHold> = [],
+} where documents.size > 0
 
 pub spec fn has_holds_in_order(family: Family) -> Bool {
   every later, hold in family.holds {
@@ -20,7 +26,13 @@ pub spec fn has_holds_in_order(family: Family) -> Bool {
 
 pub fn Family.name(self) -> Str { @documents[contract].name }
 
-pub data Plan { until: Day, conditions: Conditions, retry_after: Days, families: List<Family> }
+pub data Plan {
+  until: Day,
+  conditions: Conditions,
+  retry_after: Days,
+  families: List<Family>,
+  matters: List<Matter>,
+}
 
 // A mistake with no line is about the plan as a whole.
 pub data Mistake { line: Int?, message: Text }
@@ -43,7 +55,9 @@ type Draft {
   outages: List<Outage> = [],
   retry_after: Days = 7,
   families: List<Family> = [],
-  given: Set<Text> = Set(),  // The settings and names that mustn't be given again.
+  matters: List<Matter> = [],
+  is_in_matter: Bool = false,  // A matter has begun since the last contract.
+  given: Set<Text> = Set(),    // The settings and names that mustn't be given again.
 }
 
 pub fn parse(contents: [u8]) -> Plan {
@@ -58,12 +72,14 @@ pub fn parse(contents: [u8]) -> Plan {
   }
 
   until = draft.until else fail Mistake { line: none, message: "the plan needs `until DATE`" }
+  place_holds(edit draft.families, draft.matters)
   for edit family in draft.families { family.holds.sort_by(hold => hold.placed) }
   Plan {
     until,
     conditions: Conditions { ..draft.conditions, outages: Outages(draft.outages) },
     retry_after: draft.retry_after,
     families: draft.families,
+    matters: draft.matters,
   }
 }
 
@@ -119,6 +135,7 @@ fn Draft.read_line(edit self, line: Str) {
     ["contract", name, "signed", date, "keep", first, second] => {
       @give_once("contract {name}")
       @families.push(Family { documents: [@read_document(name, date, first, second)] })
+      @is_in_matter = false
     }
     ["amendment", name, "signed", date, "keep", first, second] => {
       @add_amendment(@read_document(name, date, first, second))
@@ -127,6 +144,15 @@ fn Draft.read_line(edit self, line: Str) {
     ["hold", name, "placed", placed, "released", released] => {
       @add_hold(name, read_date(placed), read_date(released))
     }
+    ["party", name] => @add_party(name)
+    ["matter", name, "placed", placed] => @add_matter(name, read_date(placed), none)
+    ["matter", name, "placed", placed, "released", released] => {
+      @add_matter(name, read_date(placed), read_date(released))
+    }
+    ["covers", "contract", name] => @add_cover(:contract(name), none)
+    ["covers", "contract", name, "from", from] => @add_cover(:contract(name), read_date(from))
+    ["covers", "party", name] => @add_cover(:party(name), none)
+    ["covers", "party", name, "from", from] => @add_cover(:party(name), read_date(from))
     [keyword, ..] => {
       form = form_of(keyword) else fail problem("a line can't begin with `{keyword}`")
       fail problem("expected `{form}`")
@@ -146,6 +172,9 @@ table form_of(keyword: Str) -> Str? {
   "contract"  => "contract NAME signed DATE keep (PERIOD | through DATE)"
   "amendment" => "amendment NAME signed DATE keep (PERIOD | through DATE)"
   "hold"      => "hold NAME placed DATE [released DATE]"
+  "party"     => "party NAME"
+  "matter"    => "matter NAME placed DATE [released DATE]"
+  "covers"    => "covers (contract | party) NAME [from DATE]"
   else        => none
 }
 
@@ -199,9 +228,39 @@ fn Draft.add_hold(edit self, name: Str, placed: Day, released: Day?) {
   @families[@families.size - 1].holds.push(PlannedHold { name, placed, released })
 }
 
+fn Draft.add_party(edit self, name: Str) {
+  @give_once("party {name} of {@latest_family_name()}")
+  @families[@families.size - 1].parties.push(name)
+}
+
 fn Draft.latest_family_name(self) -> Text {
   family = @families.last() else fail problem("a contract has to come first")
+  if @is_in_matter { fail problem("a `matter` line has ended the family above") }
   family.name()
+}
+
+fn Draft.add_matter(edit self, name: Str, placed: Day, released: Day?) {
+  @give_once("matter {name}")
+  if released is some(day) and day < placed {
+    fail problem("the matter is released before it's placed")
+  }
+
+  @matters.push(Matter { name, placed, released })
+  @is_in_matter = true
+}
+
+fn Draft.add_cover(edit self, take target: Target, given_from: Day?) {
+  if @matters.is_empty() { fail problem("a matter has to come first") }
+  if not @is_in_matter { fail problem("a `contract` line has ended the matter above") }
+
+  edit matter = @matters[@matters.size - 1]
+  from = given_from else matter.placed
+  if from < matter.placed { fail problem("`from` is before the matter is placed") }
+  if matter.released is some(day) and day < from {
+    fail problem("`from` is after the matter is released")
+  }
+
+  matter.covers.push(Cover { target, from })
 }
 
 fn read_date(word: Str) -> Day {

@@ -165,3 +165,42 @@ test "a network that makes no sense is refused" {
   expect mistake_in("outage archive from 2020-01-02 through 2020-01-01")
     == "1: the outage ends before it begins"
 }
+
+const lee = "matter lee placed 2021-01-01 released 2021-06-01\ncovers contract acme\n"
+
+test "a matter that makes no sense is refused" {
+  expect mistake_below_acme(lee + lee) == "7: `matter lee` is given twice"
+  expect mistake_below_acme("matter lee placed 2021-01-02 released 2021-01-01")
+    == "5: the matter is released before it's placed"
+  expect mistake_below_acme(lee + "covers contract acme from 2020-12-31")
+    == "7: `from` is before the matter is placed"
+  expect mistake_below_acme(lee + "covers contract acme from 2021-06-02")
+    == "7: `from` is after the matter is released"
+  expect mistake_below_acme(lee + "covers acme")
+    == "7: expected `covers (contract | party) NAME [from DATE]`"
+}
+
+test "a matter's dates may tie" {
+  expect mistake_below_acme(lee + "covers contract acme from {each("2021-01-01", "2021-06-01")}")
+    == "none"
+  expect mistake_below_acme(lee.replace("06-01", "01-01")) == "none"
+}
+
+test "a party is given once in each family" {
+  expect mistake_below_acme("party p\nparty p") == "6: `party p of acme` is given twice"
+  expect mistake_below_acme("party p\n{acme.replace("acme", "birch")}party p") == "none"
+}
+
+test "a matter ends the family above" {
+  line = each("party p", "hold h placed 2020-01-01", "amendment a signed 2020-01-01 keep 1 day")
+  expect mistake_in(settings + line) == "4: a contract has to come first"
+  expect mistake_below_acme(lee + line) == "7: a `matter` line has ended the family above"
+  expect mistake_in(settings + lee + acme + line) == "none"
+}
+
+test "a contract ends the matter above, and a setting doesn't" {
+  expect mistake_below_acme("covers contract acme") == "5: a matter has to come first"
+  expect mistake_in(settings + lee + acme + "covers contract acme")
+    == "7: a `contract` line has ended the matter above"
+  expect mistake_below_acme(lee + "lose 5%\ncovers contract acme") == "none"
+}
