@@ -5,10 +5,17 @@ import ./protocol { Day }
 
 // Positions in the plan.
 pub type MatterId = Size
-type FamilyId = Size
+pub type FamilyId = Size
 
 // What a `covers` line names.
 pub type Target = contract(Text) | party(Text)
+
+pub fn Target.text(self) -> Text {
+  match self {
+    :contract(name) => "the contract `{name}`"
+    :party(name) => "the party `{name}`"
+  }
+}
 
 pub data Cover { target: Target, from: Day }
 pub data Matter { name: Text, placed: Day, released: Day?, covers: List<Cover> = [] }
@@ -30,7 +37,7 @@ pub fn place_holds(edit families: [Family], matters: [Matter]) {
   }
 }
 
-fn families_by_target(families: [Family]) -> Map<Target, List<FamilyId>> {
+pub fn families_by_target(families: [Family]) -> Map<Target, List<FamilyId>> {
   var directory = Map<Target, List<FamilyId>>()
   for at, family in families {
     directory.get_or_insert(:contract(family.name()), []).push(at)

@@ -1,6 +1,6 @@
 // Reads the plan that reviewers write. README.md describes its lines.
 import ./dates { Period }
-import ./matters { Cover, Matter, MatterId, Target, place_holds }
+import ./matters { Cover, Matter, MatterId, Target, families_by_target, place_holds }
 import ./network { Conditions, Days, Delay, Outage, Outages, Percent }
 import ./office { Schedule }
 import ./protocol { Day, Site, contract }
@@ -46,8 +46,13 @@ type Problem { message: Text }
 
 fn problem(message: Str) -> Problem { Problem { message } }
 
+// What has to be true of a line, but depends on lines that may come below it.
+type Check = has_covers(MatterId) | reaches_family(Target) | is_no_matter(hold: Text)
+
 // The plan so far.
 type Draft {
+  line: Int = 0,  // The number of the line that's being read.
+  checks: List<(Int, Check)> = [],
   until: Day? = none,
   archive_after: Period? = none,
   offsite_after: Period? = none,
@@ -68,10 +73,12 @@ pub fn parse(contents: [u8]) -> Plan {
   text = contents.utf8() else fail Mistake { line: none, message: "the plan isn't UTF-8" }
   var draft = Draft {}
   for index, line in text.trim_prefix("\u{feff}").lines() {
-    draft.read_line(line) catch e { fail Mistake { line: index + 1, message: e.message } }
+    draft.line = index + 1
+    draft.read_line(line) catch e { fail Mistake { line: draft.line, message: e.message } }
   }
 
   until = draft.until else fail Mistake { line: none, message: "the plan needs `until DATE`" }
+  draft.check_matters()
   place_holds(edit draft.families, draft.matters)
   for edit family in draft.families { family.holds.sort_by(hold => hold.placed) }
   Plan {
@@ -226,6 +233,7 @@ fn Draft.add_hold(edit self, name: Str, placed: Day, released: Day?) {
   }
 
   @families[@families.size - 1].holds.push(PlannedHold { name, placed, released })
+  @checks.push((@line, :is_no_matter(name)))
 }
 
 fn Draft.add_party(edit self, name: Str) {
@@ -245,6 +253,7 @@ fn Draft.add_matter(edit self, name: Str, placed: Day, released: Day?) {
     fail problem("the matter is released before it's placed")
   }
 
+  @checks.push((@line, :has_covers(@matters.size)))
   @matters.push(Matter { name, placed, released })
   @is_in_matter = true
 }
@@ -261,6 +270,27 @@ fn Draft.add_cover(edit self, take target: Target, given_from: Day?) {
   }
 
   matter.covers.push(Cover { target, from })
+  @checks.push((@line, :reaches_family(target)))
+}
+
+fn Draft.check_matters(self) {
+  if @matters.is_empty() { return }
+
+  directory = families_by_target(@families)
+  names = Set.of(@matters.map(matter => matter.name))
+  for (line, check) in @checks {
+    match check {
+      :has_covers(id) => if @matters[id].covers.is_empty() {
+        fail Mistake { line, message: "the matter has no `covers` line" }
+      }
+      :reaches_family(target) => if not directory.has(target) {
+        fail Mistake { line, message: "no family has {target.text()}" }
+      }
+      :is_no_matter(hold) => if names.has(hold) {
+        fail Mistake { line, message: "a hold can't have the name of the matter `{hold}`" }
+      }
+    }
+  }
 }
 
 fn read_date(word: Str) -> Day {

@@ -204,3 +204,33 @@ test "a contract ends the matter above, and a setting doesn't" {
     == "7: a `contract` line has ended the matter above"
   expect mistake_below_acme(lee + "lose 5%\ncovers contract acme") == "none"
 }
+
+test "a `covers` has to reach a family" {
+  members = "party bank\namendment price signed 2020-01-01 keep 1 day\n" + lee
+  expect mistake_below_acme(members + "covers party bank") == "none"
+  expect mistake_below_acme(members + "covers party Bank") == "9: no family has the party `Bank`"
+  expect mistake_below_acme(members + "covers party acme") == "9: no family has the party `acme`"
+  name = each("bank", "price", "lee")
+  expect mistake_below_acme(members + "covers contract {name}")
+    == "9: no family has the contract `{name}`"
+}
+
+test "a matter has to cover something, however it ends" {
+  below = each("", lee, "contract birch signed 2020-01-01 keep 1 day")
+  expect mistake_below_acme("matter tax placed 2021-01-01\n{below}")
+    == "5: the matter has no `covers` line"
+}
+
+test "a hold can't have a matter's name, even in a family that the matter doesn't cover" {
+  birch = "contract birch signed 2020-01-01 keep 1 day\nhold lee placed 2020-01-01\n"
+  taken = "a hold can't have the name of the matter `lee`"
+  expect mistake_below_acme(birch + lee) == "6: {taken}"
+  expect mistake_below_acme(lee + birch) == "8: {taken}"
+}
+
+test "of the mistakes that take the whole plan to see, the first is reported, after any other" {
+  lines = "matter tax placed 2021-01-01\n{lee}covers party nobody\n"
+  expect mistake_below_acme(lines).starts_with("5: ")
+  expect mistake_below_acme("hold lee placed 2020-01-01\n{lines}").starts_with("5: a hold")
+  expect mistake_below_acme("{lines}shred it").starts_with("9: ")
+}
