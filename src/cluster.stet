@@ -225,6 +225,12 @@ pub fn Cluster.copies(self, document: DocumentId) -> List<Site> {
   Site.all.filter(site => @repository(site).has_copy(document))
 }
 
+// Returns the day on which the document's last copy was erased, or none if it has a copy.
+pub fn Cluster.gone_on(self, document: DocumentId) -> Day? {
+  if Site.all.any(site => @repository(site).has_copy(document)) { return none }
+  Site.all.filter_map(site => @repository(site).erased_on[document]).max()
+}
+
 pub fn Cluster.destruction_began_on(self) -> Day? {
   claim (result is not none) == has_begun_destruction(self)
   claim if result is some(day) { began_destruction_on(self, day) and day <= @today }

@@ -83,6 +83,19 @@ fn expect_no_harm(before: Cluster, after: Cluster) {
   }
 }
 
+// A document with no copy is dated by the last step that took one away, wherever that was.
+fn expect_erasures_dated(before: Cluster, after: Cluster) {
+  for id, sites in after.all_copies() {
+    if not sites.is_empty() {
+      expect after.gone_on(id) is none
+    } else if before.copies(id).is_empty() {
+      expect after.gone_on(id) == before.gone_on(id)
+    } else {
+      expect after.gone_on(id) == after.today
+    }
+  }
+}
+
 // Favors recent messages, so that runs get somewhere, but may replay any from the past.
 fn Cluster.take_hostile_step(edit self, edit rng: random.Rng) {
   roll = rng.below(100)
@@ -129,6 +142,7 @@ fn survive_hostile_run(schedules: [Schedule], take rng: random.Rng) {
     before = cluster
     cluster.take_hostile_step(edit rng)
     expect_no_harm(before, cluster)
+    expect_erasures_dated(before, cluster)
   }
 
   // The network may heal at once, or only when everything has come due.

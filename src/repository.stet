@@ -25,6 +25,7 @@ pub type Response =
 pub type Repository {
   pub readonly site: Site,
   pub readonly stages: List<Stage>,
+  pub readonly erased_on: List<Day?>,  // For each document, if there was a copy here to erase.
   pub readonly latest_hold: HoldNumber = 0,
   pub readonly destroyed_on: Day? = none,  // This tombstone is kept forever.
 }
@@ -36,7 +37,11 @@ pub type Repository {
 // Every document starts in the working repository.
 pub fn Repository.new(site: Site, document_count: Size) -> Repository {
   stage: Stage = if site == :working { :stored } else { :awaited }
-  Repository { site, stages: List.filled(document_count, stage) }
+  Repository {
+    site,
+    stages: List.filled(document_count, stage),
+    erased_on: List.filled(document_count, none),
+  }
 }
 
 pub fn Repository.has_copy(self, document: DocumentId) -> Bool {
@@ -54,7 +59,7 @@ pub fn Repository.receive(edit self, request: Request, today: Day) -> Response {
   match request {
     :move(document) => @send_on(document)
     :transfer(document, latest_hold) => @accept(document, latest_hold)
-    :receipt(document) => @finish_move(document)
+    :receipt(document) => @finish_move(document, today)
     :hold(number) => @hold(number)
     :dispose(released_through) => @dispose(released_through, today)
     :purge => @destroy(today)
@@ -83,8 +88,9 @@ fn Repository.accept(edit self, document: DocumentId, latest_hold: HoldNumber) -
   :send(:request(previous, :receipt(document)))
 }
 
-fn Repository.finish_move(edit self, document: DocumentId) -> Response {
+fn Repository.finish_move(edit self, document: DocumentId, today: Day) -> Response {
   if @stages[document] is :awaited | :stored { return :refuse(:misdirected) }
+  if @has_copy(document) { @erased_on[document] = today }
   @stages[document] = :gone
   :send(:report(@site, :moved(document)))
 }
@@ -121,6 +127,10 @@ fn Repository.forward(self, request: Request) -> Response {
 }
 
 fn Repository.destroy(edit self, today: Day) -> Response {
+  for document in 0..@stages.size {
+    if @has_copy(document) { @erased_on[document] = today }
+  }
+
   @stages = List.filled(@stages.size, Stage.gone)
   @destroyed_on = today
   :send(:report(@site, :destroyed))

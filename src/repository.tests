@@ -76,3 +76,16 @@ test "a tombstone refuses a late transfer, and acknowledges no hold" {
   expect archive.receive(:purge, today + 1) == :send(:report(:archive, :destroyed))
   expect not archive.has_copy(1) and archive.destroyed_on == today
 }
+
+test "an erasure is dated once, and only where there was a copy" {
+  var archive = Repository(:archive, 4)
+  for document in 0..3 { _ = archive.receive(:transfer(document, 0), today) }
+  for document in 0..2 { _ = archive.receive(:move(document), today) }
+  _ = archive.receive(:receipt(0), today + 1)
+  _ = archive.receive(:receipt(0), today + 2)
+  expect archive.erased_on == [today + 1, none, none, none]
+
+  _ = archive.receive(:purge, today + 3)
+  _ = archive.receive(:purge, today + 4)
+  expect archive.erased_on == [today + 1, today + 3, today + 3, none]
+}
