@@ -26,7 +26,7 @@ fn read_plan(options: Options) -> Plan {
 }
 
 fn simulate_plan(parsed: Plan, options: Options, write: fn([u8]) fails io.Error) {
-  var register = Register(parsed.until)
+  var register = Register(parsed.until, parsed.matters)
   for index, family in parsed.families {
     cluster = simulation.run(parsed, family, random.stream(options.seed, index), (day, event) => {
       if options.trace { write(narration.line(family, day, event)) }

@@ -6,6 +6,8 @@ import ./samples { Sample }
 
 const example: Str = embed "../examples/department.plan"
 const example_register: Str = embed "../examples/department.register"
+const matter_example: Str = embed "../examples/matters.plan"
+const matter_example_register: Str = embed "../examples/matters.register"
 
 fn with_tool(scene: fn()) {
   scenarios.run(main, autostart: false, files: [("plan", example)], scene)
@@ -254,5 +256,98 @@ test "a late hold saves nothing once the orders to purge have gone out" with sce
     """
   with_tool(() => {
     expect run_command("", input: input) == CommandResult { stdout }
+  })
+}
+
+test "the register ends with a row that sums up the matter" with scenarios {
+  with_tool(() => {
+    expect run_command("", input: matter_example)
+      == CommandResult { stdout: matter_example_register }
+  })
+}
+
+test "each matter that's placed so far has a row, in the plan's order" with scenarios {
+  input = """
+    until 2024-01-01
+    archive after 2 years
+    offsite after 5 years
+    matter tax placed 2023-05-01 released 2023-09-01
+      covers party bank
+    matter lee placed 2023-05-01
+      covers contract birch from 2023-08-01
+      covers party acme from 2023-06-01
+      covers contract acme-supply
+      covers contract elm from 2024-02-01
+    contract acme-supply signed 2020-01-10 keep 10 years
+      party acme
+      party bank
+      amendment acme-prices signed 2022-06-01 keep 2 years
+      hold audit placed 2023-05-01
+    contract birch signed 2016-07-01 keep 7 years
+      party acme
+    contract cedar signed 2016-07-01 keep 7 years
+      party Acme
+    matter later placed 2024-01-02
+      covers party acme
+    matter old placed 2023-12-01
+      covers contract cedar
+    contract elm signed 2023-01-01 keep 7 years
+    """
+  stdout = """
+    Register on 2024-01-01
+
+    DOCUMENT       LOCATION  STATUS
+    acme-supply    archive   kept for hold audit; hold lee; retention through 2030-01-10
+      acme-prices  working   kept for hold audit; hold lee; retention through 2024-06-01; retention of acme-supply through 2030-01-10
+    birch          offsite   kept for hold lee
+    cedar          none      destroyed, certified on 2023-07-06
+    elm            working   kept for retention through 2030-01-01
+
+    HOLD   FAMILY       PLACED      OUTCOME
+    audit  acme-supply  2023-05-01  acknowledged on 2023-05-03
+    tax    acme-supply  2023-05-01  acknowledged on 2023-05-03, released on 2023-09-01
+    lee    acme-supply  2023-05-01  acknowledged on 2023-05-03
+    lee    birch        2023-06-01  acknowledged on 2023-06-03
+    old    cedar        2023-12-01  TOO LATE: destruction began on 2023-07-03
+
+    MATTER  FAMILIES  SECURED  UNSECURED  LOST  GONE  RELEASED  STATUS
+    tax     1         0        0          0     0     2         released on 2023-09-01
+    lee     2         3        0          0     0     0         secure
+    old     1         0        0          0     1     0         nothing held
+
+    """
+  with_tool(() => {
+    expect run_command("", input: input) == CommandResult { stdout }
+  })
+}
+
+test "a misspelled party, or a hold with a matter's name, exits with 1" with scenarios {
+  misspelled = """
+    until 2024-01-01
+    archive after 2 years
+    offsite after 5 years
+    contract acme signed 2015-03-01 keep 7 years
+      party acme
+    matter lee placed 2021-01-01
+      covers party acme
+      covers party acne
+    """
+  clashing = """
+    until 2024-01-01
+    archive after 2 years
+    offsite after 5 years
+    contract acme signed 2015-03-01 keep 7 years
+      party acme
+      hold lee placed 2020-01-01
+    matter lee placed 2021-01-01
+      covers party acme
+    """
+  with_tool(() => {
+    expect run_command("", input: misspelled)
+      == CommandResult { exit_code: 1, stderr: "holds: line 8: no family has the party `acne`\n" }
+    expect run_command("", input: clashing) == CommandResult {
+      exit_code: 1,
+      stderr: "holds: line 6: a hold can't have the name of the matter `lee`\n",
+    }
   })
 }

@@ -1,10 +1,12 @@
-// The register: where each document is, why it's kept, and what became of each hold. This module
-// only puts the findings into words and columns.
+// The register: where each document is, why it's kept, and what became of each hold and each
+// matter. This module only puts the findings into words and columns.
 import unicode
 import ./cluster { Cluster }
 import ./dates
 import ./findings { Outcome, Reason, Status }
+import ./matters { Matter }
 import ./plan { Family }
+import ./preservation { Tally, Verdict }
 import ./protocol { Day, DocumentId, contract }
 import ./simulation { follows_plan }
 
@@ -12,9 +14,13 @@ pub type Register {
   pub readonly day: Day,
   documents: List<List<Text>> = [["DOCUMENT", "LOCATION", "STATUS"]],
   holds: List<List<Text>> = [["HOLD", "FAMILY", "PLACED", "OUTCOME"]],
+  matters: [Matter],
+  tallies: List<Tally>,  // One for each matter.
 }
 
-pub fn Register.new(day: Day) -> Register { Register { day } }
+pub fn Register.new(day: Day, matters: [Matter]) -> Register {
+  Register { day, matters, tallies: List.filled(matters.size, Tally {}) }
+}
 
 pub fn Register.add(edit self, family: Family, cluster: Cluster) {
   proved require follows_plan(cluster, family) and cluster.today == @day
@@ -36,12 +42,42 @@ pub fn Register.add(edit self, family: Family, cluster: Cluster) {
 
     @holds.push([planned.name, family.name(), dates.format(planned.placed), outcome])
   }
+
+  preservation.count_family(edit @tallies, family, cluster)
 }
 
 pub fn Register.text(self) -> Text {
   documents = unicode.format_table(@documents, [])
-  holds = if @holds.size > 1 { "\n" + unicode.format_table(@holds, []) } else { "" }
-  "Register on {dates.format(@day)}\n\n{documents}{holds}"
+  holds = table_if_any(@holds)
+  "Register on {dates.format(@day)}\n\n{documents}{holds}{table_if_any(@matter_rows())}"
+}
+
+// The first row is the headings.
+fn table_if_any(rows: [List<Text>]) -> Text {
+  if rows.size > 1 { "\n" + unicode.format_table(rows, []) } else { "" }
+}
+
+fn Register.matter_rows(self) -> List<List<Text>> {
+  var rows: List<List<Text>> = [
+    ["MATTER", "FAMILIES", "SECURED", "UNSECURED", "LOST", "GONE", "RELEASED", "STATUS"],
+  ]
+  for id, matter in @matters {
+    if matter.placed > @day { continue }
+
+    tally = @tallies[id]
+    rows.push([
+      matter.name,
+      "{tally.families}",
+      "{tally.secured}",
+      "{tally.unsecured}",
+      "{tally.lost}",
+      "{tally.gone}",
+      "{tally.released}",
+      describe_verdict(preservation.verdict(matter, tally, @day)),
+    ])
+  }
+
+  rows
 }
 
 fn location(cluster: Cluster, id: DocumentId) -> Text {
@@ -84,5 +120,14 @@ fn describe_outcome(outcome: Outcome) -> Text {
     :pending => "not yet acknowledged"
     :acknowledged(day) => "acknowledged on {dates.format(day)}"
     :too_late(day) => "TOO LATE: destruction began on {dates.format(day)}"
+  }
+}
+
+fn describe_verdict(verdict: Verdict) -> Text {
+  match verdict {
+    :released(day) => "released on {dates.format(day)}"
+    :not_secure => "NOT SECURE"
+    :secure => "secure"
+    :nothing_held => "nothing held"
   }
 }

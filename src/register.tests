@@ -3,12 +3,14 @@ import random
 // Returns the register's rows for a plan of one family, with " | " between their cells.
 fn rows_of(text: Str, seed: Int = 1) -> List<Text> {
   parsed = plan.parse(text)
-  var register = Register(parsed.until)
+  var register = Register(parsed.until, parsed.matters)
   register.add(
     parsed.families[0],
     simulation.run(parsed, parsed.families[0], random.new(seed), (_, _) => {}),
   )
-  (register.documents[1..] + register.holds[1..]).map(row => row.join(" | "))
+  (register.documents[1..] + register.holds[1..] + register.matter_rows()[1..]).map(
+    row => row.join(" | ")
+  )
 }
 
 // Disposal is due on 2021-01-02.
@@ -171,4 +173,27 @@ test "a document that's due in the archive and offsite on one day passes through
   expect rows_of("until 2015-01-01\n{family}")[0].starts_with("acme | working |")
   expect rows_of("until 2015-01-04\n{family}")[0].starts_with("acme | archive |")
   expect rows_of("until 2015-01-09\n{family}")[0].starts_with("acme | offsite |")
+}
+
+// The matter's row, after its name. Its counts are of families, and then of documents that are
+// secured, unsecured, lost, gone and released.
+fn matter_on(date: Str, when: Str, from: Str) -> Text {
+  rows = rows_on(date, "matter m placed {when}\ncovers contract acme {from}")
+  rows.last()?.strip_prefix("m | ")?.replace(" | ", " ") else ""
+}
+
+test matter_on {
+  "2019-12-31", "2020-01-01", ""                     => ""
+  "2020-01-01", "2020-01-01", "from 2020-01-02"      => "0 0 0 0 0 0 nothing held"
+  "2020-01-02", "2020-01-01", ""                     => "1 0 1 0 0 0 NOT SECURE"
+  "2020-05-31", "2020-01-01", ""                     => "1 1 0 0 0 0 secure"
+  "2020-06-01", "2020-01-01 released 2020-06-02", "" => "1 2 0 0 0 0 secure"
+  "2020-06-02", "2020-01-01 released 2020-06-02", "" => "1 0 0 0 0 2 released on 2020-06-02"
+  "2030-01-01", "2020-01-01 released 2020-06-02", "" => "1 0 0 0 2 0 released on 2020-06-02"
+  "2030-01-01", "2021-01-03", ""                     => "1 0 1 1 0 0 NOT SECURE"
+  "2030-01-01", "2021-01-03 released 2021-01-03", "" => "1 0 0 0 2 0 released on 2021-01-03"
+  "2030-01-01", "2021-01-03 released 2021-01-04", "" => "1 0 0 1 1 0 released on 2021-01-04"
+  "2030-01-01", "2021-01-04", ""                     => "1 0 1 0 1 0 NOT SECURE"
+  "2030-01-01", "2021-01-05", ""                     => "1 0 0 1 1 0 NOT SECURE"
+  "2030-01-01", "2021-01-06", ""                     => "1 0 0 0 2 0 nothing held"
 }
