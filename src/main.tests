@@ -351,3 +351,120 @@ test "a misspelled party, or a hold with a matter's name, exits with 1" with sce
     }
   })
 }
+
+test "a matter's report has a finding for each signed document that it holds" with scenarios {
+  stdout = """
+    Matter lee on 2022-06-01
+
+    DOCUMENT       LOCATION  HELD FROM   FINDING
+    acme           archive   2022-03-05  secured on 2022-03-11
+      acme-prices  working   2022-03-05  secured on 2022-03-11
+    birch          none      2022-03-05  LOST on 2022-03-05, under the hold
+      birch-term   working   2022-03-05  UNSECURED: hold too late
+    cedar          none      2022-03-05  gone on 2022-03-04, before the hold
+    dune           working   2022-05-30  UNSECURED: hold not yet acknowledged
+
+    """
+  with_tool(() => {
+    expect run_command("--matter lee", input: matter_example) == CommandResult { stdout }
+  })
+}
+
+test "a loss is still reported once the matter is released" with scenarios {
+  input = matter_example
+    .replace("until 2022-06-01", "until 2023-01-01")
+    .replace("placed 2022-03-05", "placed 2022-03-05 released 2022-09-01")
+  stdout = """
+    Matter lee on 2023-01-01
+
+    DOCUMENT       LOCATION  HELD FROM   FINDING
+    acme           archive   2022-03-05  released
+      acme-prices  working   2022-03-05  released
+    birch          none      2022-03-05  LOST on 2022-03-05, under the hold
+      birch-term   none      2022-03-05  gone on 2022-09-04, after release
+    cedar          none      2022-03-05  gone on 2022-03-04, before the hold
+    dune           working   2022-05-30  released
+
+    """
+  with_tool(() => {
+    expect run_command("--matter lee", input: input) == CommandResult { stdout }
+  })
+}
+
+test "the last erasure counts even if it ends a move, and a copy in transit may still arrive"
+    with scenarios {
+  input = """
+    until 2023-06-01
+    archive after 2 years
+    offsite after 5 years
+    delay 3 to 3 days
+    outage working from 2022-03-11 through 2022-03-11
+    outage archive from 2023-03-11 through 2023-03-11
+    contract fir signed 2015-03-01 keep 7 years
+      amendment fir-term signed 2020-03-04 keep 1 year
+    contract gum signed 2016-03-01 keep 7 years
+      amendment gum-term signed 2021-03-07 keep 1 year
+    matter lee placed 2022-03-12
+      covers contract fir
+      covers contract gum from 2023-03-09
+    """
+  stdout = """
+    Matter lee on 2023-06-01
+
+    DOCUMENT    LOCATION  HELD FROM   FINDING
+    fir         none      2022-03-12  gone on 2022-03-05, before the hold
+      fir-term  none      2022-03-12  LOST on 2022-03-13, under the hold
+    gum         none      2023-03-09  gone on 2023-03-05, before the hold
+      gum-term  archive   2023-03-09  UNSECURED: hold too late
+
+    """
+  with_tool(() => {
+    expect run_command("--matter lee", input: input) == CommandResult { stdout }
+  })
+}
+
+test "a matter's trace leaves out a family that it's yet to hold" with scenarios {
+  input = """
+    until 2020-12-31
+    archive after 2 years
+    offsite after 5 years
+    contract acme signed 2020-01-01 keep 10 days
+    contract birch signed 2020-01-01 keep 10 days
+    matter lee placed 2020-01-12
+      covers contract birch
+      covers contract acme from 2021-01-01
+    """
+  stdout = """
+    2020-01-12 birch: a reviewer places hold lee
+    2020-01-12 birch: office sends working hold lee
+    2020-01-13 birch: working gets hold lee
+    2020-01-13 birch: working sends office an acknowledgment of hold lee
+    2020-01-14 birch: office gets an acknowledgment of hold lee
+
+    Matter lee on 2020-12-31
+
+    DOCUMENT  LOCATION  HELD FROM   FINDING
+    birch     working   2020-01-12  secured on 2020-01-14
+
+    """
+  with_tool(() => {
+    expect run_command("--trace --matter lee", input: input) == CommandResult { stdout }
+  })
+}
+
+test "a matter that's yet to be placed has only its headings" with scenarios {
+  stdout = "Matter lee on 2022-03-04\n\nDOCUMENT  LOCATION  HELD FROM  FINDING\n"
+  with_tool(() => {
+    expect run_command("--matter lee --until 2022-03-04", input: matter_example)
+      == CommandResult { stdout }
+  })
+}
+
+test "an unknown matter exits with 2, unless the plan has a mistake" with scenarios {
+  with_tool(() => {
+    expect run_command("--trace --matter Lee", input: matter_example)
+      == CommandResult { exit_code: 2, stderr: "holds: the plan has no matter `Lee`\n" }
+    expect run_command("plan --matter tax-audit").exit_code == 2
+    expect run_command("--matter lee", input: "until").exit_code == 1
+  })
+}

@@ -27,10 +27,8 @@ pub fn Register.add(edit self, family: Family, cluster: Cluster) {
   claim @day == old @day
 
   for id, status in findings.statuses(family, cluster) {
-    document = family.documents[id]
-    name: Text = if id == contract { document.name } else { "  {document.name}" }
     place: Text = if status is :unsigned(_) { "-" } else { location(cluster, id) }
-    @documents.push([name, place, describe_status(status)])
+    @documents.push([indented_name(family, id), place, describe_status(status)])
   }
 
   for index, hold in cluster.office.holds {
@@ -80,7 +78,12 @@ fn Register.matter_rows(self) -> List<List<Text>> {
   rows
 }
 
-fn location(cluster: Cluster, id: DocumentId) -> Text {
+pub fn indented_name(family: Family, id: DocumentId) -> Text {
+  name = family.documents[id].name
+  if id == contract { name } else { "  {name}" }
+}
+
+pub fn location(cluster: Cluster, id: DocumentId) -> Text {
   copies = cluster.copies(id)
   first = copies.first() else return "none"
   names = copies.map(site => site.name).join(" and ")
