@@ -152,6 +152,77 @@ pub fn expected_register(sample: Sample, trace: Str, until: Day) -> List<Text> {
   lines + holds
 }
 
+// The last day on which a repository that had a copy sent word that it's gone.
+fn Story.last_erased(self, paper: Paper) -> Day? {
+  var days = List<Day>()
+  for at, site in sites {
+    if at > 0 and not @has("{site} sends {sites[at - 1]} a receipt for {paper.name}") { continue }
+
+    words = @days_of("{site} sends office word that {paper.name} has left {site}")
+      + @days_of("{site} sends office {destroyed_at(site)}")
+    if words.min() is some(day) { days.push(day) }
+  }
+
+  days.max()
+}
+
+fn Story.finding(self, dispute: Dispute, paper: Paper) -> Text {
+  if @location(paper) != "none" {
+    if not dispute.stands_on(@until) { return "released" }
+    if @acknowledged(dispute) is some(day) { return "secured on {dates.format(day)}" }
+    if @destruction_began() is none { return "UNSECURED: hold not yet acknowledged" }
+    return "UNSECURED: hold too late"
+  }
+
+  day = @last_erased(paper) else panic("a document starts with a copy")
+  if dispute.stands_on(day) { return "LOST on {dates.format(day)}, under the hold" }
+  "gone on {dates.format(day)}, {if day < dispute.placed { "before the hold" } else { "after release" }}"
+}
+
+// What's expected of one matter. Its rows have a single space between words.
+pub data Summary { matter: Dispute, until: Day, families: List<Text>, rows: List<Text> }
+
+// The sample has the matter's holds typed out.
+pub fn Summary.new(matter: Dispute, sample: Sample, trace: Str, until: Day) -> Summary {
+  var families = List<Text>(), rows = List<Text>()
+  for file in sample.files {
+    story = Story(file, trace, until)
+    hold = story.placed_disputes().first_where(each => each.name == matter.name) else continue
+    families.push(file.name())
+    for paper in file.papers.filter(paper => paper.signed <= until) {
+      held_from = dates.format(hold.placed)
+      rows.push("{paper.name} {story.location(paper)} {held_from} {story.finding(hold, paper)}")
+    }
+  }
+
+  Summary { matter, until, families, rows }
+}
+
+pub fn Summary.report(self) -> List<Text> {
+  title = "Matter {@matter.name} on {dates.format(@until)}"
+  top: List<Text> = [title, "", "DOCUMENT LOCATION HELD FROM FINDING"]
+  top + @rows
+}
+
+pub fn Summary.register_row(self) -> Text {
+  counts = ["secured on", "UNSECURED", "LOST", "gone on", "released"].map(
+    word => @rows.count(row => row.contains(word))
+  )
+  expect counts.sum() == @rows.size
+
+  status: Text = if @matter.released is some(day) and day <= @until {
+    "released on {dates.format(day)}"
+  } else if counts[1] + counts[2] > 0 {
+    "NOT SECURE"
+  } else if counts[0] > 0 {
+    "secure"
+  } else {
+    "nothing held"
+  }
+
+  "{@matter.name} {@families.size} {counts.map(count => "{count}").join(" ")} {status}"
+}
+
 fn is_by(event: Day?, day: Day) -> Bool { event is some(happened) and happened <= day }
 
 // The office sends a request on the day that it comes due, again whenever `retry_after` days have

@@ -1,6 +1,7 @@
 // These tests run the real main on a simulated machine.
 import server/scenarios { CommandResult, run_command }
-import ./auditor { Story }
+import ./auditor { Story, Summary }
+import ./dockets { Docket }
 import ./protocol { Day }
 import ./samples { Sample }
 
@@ -139,13 +140,17 @@ test "a trace says why an order was refused, and when a hold overtook the contra
   })
 }
 
+fn single_spaced(text: Str) -> List<Text> {
+  text.lines().map(line => line.words().list().join(" "))
+}
+
 // Runs the sample, checks its register against the model's, and returns its trace.
 fn audited_trace(sample: Sample, until: Day) -> Text {
   output = run_command("--trace", input: sample.plan(until))
   expect output.exit_code == 0
   at = output.stdout.find_bytes("\nRegister on") else panic("there's no register")
   trace = output.stdout[..at]
-  register = output.stdout[at + 1..].lines().map(line => line.words().list().join(" "))
+  register = single_spaced(output.stdout[at + 1..])
   expect register == auditor.expected_register(sample, trace, until)
 
   // Whatever the model says, only a certified disposal is called destroyed.
@@ -466,5 +471,61 @@ test "an unknown matter exits with 2, unless the plan has a mistake" with scenar
       == CommandResult { exit_code: 2, stderr: "holds: the plan has no matter `Lee`\n" }
     expect run_command("plan --matter tax-audit").exit_code == 2
     expect run_command("--matter lee", input: "until").exit_code == 1
+  })
+}
+
+// Checks the register and each matter's report against a run of the same holds, typed out.
+fn audit_matters(docket: Docket, until: Day, seed: Int) {
+  sample = docket.typed_out()
+  input = docket.plan(until)
+  options = "--trace --seed {seed}"
+  typed = run_command(options, input: sample.plan(until)).stdout
+  trace = typed[..typed.find_bytes("\nRegister on") else panic("there's no register")]
+  rest = run_command(options, input: input).stdout.strip_prefix(typed) else panic("the runs differ")
+
+  var rows: List<Text> = ["", "MATTER FAMILIES SECURED UNSECURED LOST GONE RELEASED STATUS"]
+  for lawsuit in docket.lawsuits {
+    summary = Summary(lawsuit.dispute, sample, trace, until)
+    if lawsuit.dispute.placed <= until { rows.push(summary.register_row()) }
+
+    events = trace.lines().filter(line => summary.families.any(name => line.contains(" {name}: ")))
+    output = run_command("{options} --matter {lawsuit.dispute.name}", input: input).stdout
+    expect single_spaced(output) == single_spaced(events.join("\n")) + [""] + summary.report()
+  }
+
+  expect single_spaced(rest) == if rows.size > 2 { rows } else { [] }
+}
+
+test "on any day, what's said of a matter agrees with the plan and the trace" (seed: u32)
+    with scenarios {
+  var rng = random.new(seed)
+  docket = Docket(edit rng)
+  with_tool(() => {
+    for offset in [rng.below(35), 25 + rng.below(40)] {
+      audit_matters(docket, samples.first_day + offset, seed)
+    }
+  })
+}
+
+// Rule 10, from nothing but what's printed.
+test "a document that's called secured is still there on any later day until the release" (
+  seed: u32,
+) with scenarios {
+  var rng = random.new(seed)
+  docket = Docket(edit rng)
+  with_tool(() => {
+    for lawsuit in docket.lawsuits {
+      matter = lawsuit.dispute
+      last = (matter.released else matter.placed + 400) - 1
+      day = matter.placed + rng.below(15)
+      if day > last { continue }
+
+      report = run_command("--matter {matter.name}", input: docket.plan(day)).stdout
+      later = single_spaced(run_command("", input: docket.plan(rng.between(day, last))).stdout)
+      for row in single_spaced(report).filter(row => row.contains("secured on")) {
+        name = row.cut(' ').0
+        expect later.any(each => each.starts_with("{name} ") and each.contains(" kept for "))
+      }
+    }
   })
 }

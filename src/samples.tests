@@ -75,22 +75,28 @@ fn random_network(edit rng: random.Rng) -> Text {
   lines
 }
 
-pub fn Sample.plan(self, until: Day) -> Text {
-  var lines = "until {dates.format(until)}\nretry after {@retry_after} days\n{@network}"
-  lines.add("archive after {@archive_after} days\noffsite after {@offsite_after} days\n")
-  for file in @files {
-    for index, paper in file.papers {
-      kind = if index == 0 { "contract" } else { "amendment" }
-      period = "{paper.keep_through - paper.signed} days"
-      lines.add("{kind} {paper.name} signed {dates.format(paper.signed)} keep {period}\n")
-    }
+pub fn Sample.settings(self, until: Day) -> Text {
+  "until {dates.format(until)}\nretry after {@retry_after} days\n{@network}"
+    + "archive after {@archive_after} days\noffsite after {@offsite_after} days\n"
+}
 
-    for dispute in file.disputes {
-      lines.add("hold {dispute.name} placed {dates.format(dispute.placed)}")
-      if dispute.released is some(day) { lines.add(" released {dates.format(day)}") }
-      lines.add("\n")
-    }
+pub fn Dispute.line(self, keyword: Str) -> Text {
+  ending = @released.map(day => " released {dates.format(day)}") else ""
+  "{keyword} {@name} placed {dates.format(@placed)}{ending}\n"
+}
+
+pub fn File.lines(self) -> Text {
+  var lines = ""
+  for index, paper in @papers {
+    kind = if index == 0 { "contract" } else { "amendment" }
+    period = "{paper.keep_through - paper.signed} days"
+    lines.add("{kind} {paper.name} signed {dates.format(paper.signed)} keep {period}\n")
   }
 
+  for dispute in @disputes { lines.add(dispute.line("hold")) }
   lines
+}
+
+pub fn Sample.plan(self, until: Day) -> Text {
+  @settings(until) + @files.map(file => file.lines()).join("")
 }
