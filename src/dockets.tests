@@ -32,6 +32,14 @@ pub fn Docket.new(edit rng: random.Rng) -> Docket {
       scopes.push(Scope { kind, name, from })
     }
 
+    // Few holds would be late by chance, so these lines race the disposals.
+    for file in sample.files {
+      from = file.keep_through() + rng.between(2, 9)
+      if placed <= from <= (released else from) and rng.below(3) > 0 {
+        scopes.push(Scope { kind: "contract", name: file.name(), from })
+      }
+    }
+
     dispute = Dispute { name: "m{number}", placed, released }
     lawsuits.push(Lawsuit { dispute, scopes, above: rng.between(0, sample.files.size) })
   }

@@ -529,3 +529,18 @@ test "a document that's called secured is still there on any later day until the
     }
   })
 }
+
+test "the random plans lead to every finding" with scenarios {
+  var reports = ""
+  with_tool(() => {
+    for seed in 0..100 {
+      var rng = random.new(seed)
+      input = Docket(edit rng).plan(samples.first_day + rng.below(65))
+      reports.add(run_command("--matter m0", input: input).stdout)
+    }
+  })
+
+  for words in ["released", "secured", "not yet", "too late", "before", "LOST", "after"] {
+    expect reports.count(words) >= 5
+  }
+}
