@@ -64,6 +64,17 @@ pub type Cluster {
     }
   }
 
+  // So does each erasure, whatever its cause, and nothing else is recorded as one.
+  claim every method {
+    every site: Site {
+      every document in 0..@office.schedules.size {
+        is_erased = has_copy(old self, site, document) and not has_copy(self, site, document)
+        erased_on(self, site, document)
+          == if is_erased { @today } else { erased_on(old self, site, document) }
+      }
+    }
+  }
+
   // A hold can only lose to an order that was written before it was placed: destruction takes an
   // order, and one is only written when every hold so far is acknowledged and released.
   claim every method {
@@ -121,6 +132,33 @@ pub spec fn began_destruction_on(cluster: Cluster, day: Day) -> Bool {
 
 pub spec fn has_copy(cluster: Cluster, site: Site, document: Int) -> Bool {
   stage(cluster, site, document) is :stored | :leaving
+}
+
+spec fn erased_on(cluster: Cluster, site: Site, document: Int) -> Day? {
+  match site {
+    :working => try cluster.working.erased_on.get(document)
+    :archive => try cluster.archive.erased_on.get(document)
+    :offsite => try cluster.offsite.erased_on.get(document)
+  }
+}
+
+pub spec fn is_stored(cluster: Cluster, document: Int) -> Bool {
+  has_copy(cluster, :working, document)
+    or has_copy(cluster, :archive, document)
+    or has_copy(cluster, :offsite, document)
+}
+
+// The last day on which any repository erased a copy of the document.
+pub spec fn last_erased_on(cluster: Cluster, document: Int) -> Day? {
+  later(
+    erased_on(cluster, :working, document),
+    later(erased_on(cluster, :archive, document), erased_on(cluster, :offsite, document)),
+  )
+}
+
+spec fn later(one: Day?, other: Day?) -> Day? {
+  (some(first), some(second)) = (one, other) else return one else other
+  if first < second { other } else { one }
 }
 
 pub spec fn is_intact(cluster: Cluster) -> Bool {
@@ -200,6 +238,7 @@ pub fn Cluster.new(schedules: [Schedule], today: Day) -> Cluster {
   require schedules.size > 0
   claim result.office.schedules == schedules and result.today == today
   claim result.office.holds.size == 0
+  claim every document in 0..schedules.size { last_erased_on(result, document) is none }
 
   Cluster {
     today,
@@ -227,6 +266,9 @@ pub fn Cluster.copies(self, document: DocumentId) -> List<Site> {
 
 // Returns the day on which the document's last copy was erased, or none if it has a copy.
 pub fn Cluster.gone_on(self, document: DocumentId) -> Day? {
+  claim (result is none) == is_stored(self, document)
+  claim result is none or result == last_erased_on(self, document)
+
   if Site.all.any(site => @repository(site).has_copy(document)) { return none }
   Site.all.filter_map(site => @repository(site).erased_on[document]).max()
 }

@@ -8,9 +8,9 @@ import ./cluster { Cluster }
 import ./matter_report { MatterReport }
 import ./matters { MatterId }
 import ./narration
-import ./plan { Plan }
+import ./plan { Plan, has_holds_in_order }
 import ./register { Register }
-import ./simulation
+import ./simulation { follows_plan }
 
 // Simulates moves, holds and disposals of contracts, and prints the register.
 data Options {
@@ -33,6 +33,11 @@ fn read_plan(options: Options) -> Plan {
 
 // A family's run depends on its position in the plan, and not on which others are run.
 fn run_family(parsed: Plan, at: Size, options: Options, write: fn([u8]) fails io.Error) -> Cluster {
+  proved require every family in parsed.families { has_holds_in_order(family) }
+  claim if succeeds {
+    result.today == parsed.until and follows_plan(result, parsed.families[at])
+  }
+
   family = parsed.families[at]
   simulation.run(parsed, family, random.stream(options.seed, at), (day, event) => {
     if options.trace { write(narration.line(family, day, event)) }

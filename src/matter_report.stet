@@ -7,6 +7,7 @@ import ./plan { Family }
 import ./preservation { Finding }
 import ./protocol { Day }
 import ./register
+import ./simulation { follows_plan }
 
 pub type MatterReport {
   day: Day,
@@ -20,6 +21,8 @@ pub fn MatterReport.new(day: Day, matter: read Matter) -> MatterReport {
 
 // `index` is the place of the matter's hold among the family's.
 pub fn MatterReport.add(edit self, family: Family, cluster: Cluster, index: Size) {
+  proved require follows_plan(cluster, family)
+
   held_from = dates.format(family.holds[index].placed)
   for id, found in preservation.under_hold(family, cluster, index) {
     finding = found else continue

@@ -34,6 +34,11 @@ pub type Repository {
     every stage in @stages { stage == :gone }
   }
 
+  // Every document starts in working, so there it either has a copy or has been erased.
+  claim @erased_on.size == @stages.size and every document, stage in @stages {
+    @site != :working or stage is :stored | :leaving or @erased_on[document] is not none
+  }
+
 // Every document starts in the working repository.
 pub fn Repository.new(site: Site, document_count: Size) -> Repository {
   stage: Stage = if site == :working { :stored } else { :awaited }
