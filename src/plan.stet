@@ -1,6 +1,8 @@
 // Reads the plan that reviewers write. README.md describes its lines.
 import ./dates { Period }
-import ./matters { Cover, Matter, MatterId, Target, families_by_target, place_holds }
+import ./matters {
+  Cover, Matter, MatterId, Target, families_by_target, is_held_as_covered, place_holds,
+}
 import ./network { Conditions, Days, Delay, Outage, Outages, Percent }
 import ./office { Schedule }
 import ./protocol { Day, Site, contract }
@@ -64,10 +66,15 @@ type Draft {
   is_in_matter: Bool = false,  // A matter has begun since the last contract.
   given: Set<Text> = Set(),    // The settings and names that mustn't be given again.
 }
+  claim every family in @families {
+    every hold in family.holds { hold.matter is none }
+  }
 
 pub fn parse(contents: [u8]) -> Plan {
   claim if succeeds {
-    every family in result.families { has_holds_in_order(family) }
+    every family in result.families {
+      has_holds_in_order(family) and is_held_as_covered(family, result.matters)
+    }
   }
 
   text = contents.utf8() else fail Mistake { line: none, message: "the plan isn't UTF-8" }
@@ -79,13 +86,14 @@ pub fn parse(contents: [u8]) -> Plan {
 
   until = draft.until else fail Mistake { line: none, message: "the plan needs `until DATE`" }
   draft.check_matters()
-  place_holds(edit draft.families, draft.matters)
-  for edit family in draft.families { family.holds.sort_by(hold => hold.placed) }
+  var families = take draft.families
+  place_holds(edit families, draft.matters)
+  for edit family in families { family.holds.sort_by(hold => hold.placed) }
   Plan {
     until,
     conditions: Conditions { ..draft.conditions, outages: Outages(draft.outages) },
     retry_after: draft.retry_after,
-    families: draft.families,
+    families,
     matters: draft.matters,
   }
 }
