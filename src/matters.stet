@@ -105,12 +105,7 @@ pub fn families_by_target(families: [Family]) -> Directory {
   claim is_directory_of(result, families)
 
   var directory = Directory()
-  for at, family in families {
-    invariant is_directory_of(directory, families[..at])
-
-    list_family(edit directory, at, family)
-  }
-
+  for at, family in families { list_family(edit directory, at, family) }
   directory
 }
 
