@@ -2,7 +2,8 @@
 
 Simulates a legal department's contracts as they move from working to archive to offsite storage,
 while preservation holds race disposal orders over an unreliable network. It prints a register of
-where each document is, why it's kept, and any hold that came too late.
+where each document is, why it's kept, and any hold that came too late. A [matter](#matters) holds
+many families at once, and the register sums up what it has secured and what was lost.
 
 ## Running it
 
@@ -31,8 +32,9 @@ cedar-claim  cedar   2024-10-02  TOO LATE: destruction began on 2024-10-06
     tmp/main examples/department.plan --trace             # every message, family by family
 
 With no file, it reads standard input. It exits with 1 for a mistake in the plan, 2 for a wrong
-option or an unreadable file, and 3 if output couldn't be written. If a pipe's reader stops early, as
-`head` does, it ends quietly with 141. A late hold is a result, and exits with 0.
+option, an unknown matter or an unreadable file, and 3 if output couldn't be written. If a pipe's
+reader stops early, as `head` does, it ends quietly with 141. A late hold or a lost document is a
+result, and exits with 0.
 
 ## The plan
 
@@ -48,11 +50,67 @@ begins with `#` starts a comment.
 | `contract NAME signed DATE keep PERIOD` | Begins a family. `keep through DATE` works too. |
 | `amendment NAME signed DATE keep PERIOD` | Adds to the family above, with its own retention period. |
 | `hold NAME placed DATE` | Holds the family above. It may end with `released DATE`. |
+| `party NAME` | Names a counterparty of the family above, which may have several. |
+| `matter NAME placed DATE` | Begins a matter, and ends the family above. It may end with `released DATE`. |
+| `covers contract NAME` | Adds a family to the matter above, which a `contract` line ends. It may end with `from DATE`. |
+| `covers party NAME` | The same, for every family with that party. |
 | `lose N%` | The share of messages that are lost. 0% by default. |
 | `duplicate N%` | The share of the others that arrive twice. 0% by default. |
 | `delay N to N days` | How long a message takes. 1 day by default. |
 | `retry after N days` | When the office repeats an unanswered request. 7 days by default. |
 | `outage REPOSITORY from DATE through DATE` | `working`, `archive` or `offsite` misses whatever arrives. |
+
+## Matters
+
+A matter places one hold, with its own name, on each family that it covers, anywhere in the plan.
+The hold is placed on the earliest date among the `covers` lines that reach that family. Without
+`from`, that's the matter's date. The matter's release releases them all. The run is exactly as if
+those holds were typed at each family's end, in the matters' order.
+
+The register ends with a row for each matter that's placed so far, in the plan's order. For
+[this plan](examples/matters.plan), that's:
+
+```text
+MATTER  FAMILIES  SECURED  UNSECURED  LOST  GONE  RELEASED  STATUS
+lee     4         2        2          1     1     0         NOT SECURE
+```
+
+FAMILIES counts the holds that are placed so far, and the next five count findings. STATUS is the
+first that fits: `released on DATE`; `NOT SECURE` if any document is unsecured or lost; `secure` if
+any is secured; `nothing held`.
+
+`--matter NAME` prints the findings of the same run, in place of the register. With it, `--trace`
+shows only the families that FAMILIES counts.
+
+    tmp/main examples/matters.plan --matter lee
+
+```text
+Matter lee on 2022-06-01
+
+DOCUMENT       LOCATION  HELD FROM   FINDING
+acme           archive   2022-03-05  secured on 2022-03-11
+  acme-prices  working   2022-03-05  secured on 2022-03-11
+birch          none      2022-03-05  LOST on 2022-03-05, under the hold
+  birch-term   working   2022-03-05  UNSECURED: hold too late
+cedar          none      2022-03-05  gone on 2022-03-04, before the hold
+dune           working   2022-05-30  UNSECURED: hold not yet acknowledged
+```
+
+Each signed document in those families has one finding:
+
+| Stored copy | When | Finding |
+|-|-|-|
+| yes | the hold is released | `released` |
+| yes | it stands, acknowledged on DATE | `secured on DATE` |
+| yes | it stands, unanswered | `UNSECURED: hold not yet acknowledged` |
+| yes | it stands, too late | `UNSECURED: hold too late` |
+| no | DATE is before its placing | `gone on DATE, before the hold` |
+| no | it stood on DATE | `LOST on DATE, under the hold` |
+| no | otherwise | `gone on DATE, after release` |
+
+The hold's answer is the one in the holds table. With no copy, DATE is the last day on which a
+stored copy of that document was erased, for any reason. If a copy in transit arrives afterwards, the
+finding changes.
 
 ## The rules that the nodes follow
 
@@ -104,8 +162,8 @@ and agree on the date, and that memory doesn't run out.
 - A hold can only lose to a disposal that was ordered before it was placed.
 - While any hold stands, however late, the office writes no disposal order and no order to purge.
 - Once destruction has begun, its date never changes and no more holds are acknowledged.
-- The start of destruction is dated on the day that it happened, and an acknowledgment or a
-  certificate on the day that the office recorded it.
+- The start of destruction and each erasure of a stored copy are dated on the day that they
+  happened, and an acknowledgment or a certificate on the day that the office recorded it.
 
 **The nodes finish their work** (src/healing.stet). Start from any state that they can reach, and let
 five rounds of the office's requests get through, each request with all the messages that it leads
@@ -137,21 +195,44 @@ as it was read.
 - A hold is shown as acknowledged just if the office has its acknowledgment, and as too late just if
   it hasn't and destruction has begun. No repository has then acknowledged it, and none ever will.
 
-This stops before the words. Wording the findings, putting each in the right row, and the LOCATION
-column are only tested.
+**A matter holds what it covers** (src/matters.stet). In a plan that's accepted, each family has one
+hold from each matter that covers it, and none from any other. That hold has the matter's name and
+release, and the earliest date of the `covers` lines that reach the family. This starts from those
+lines as they were read. The order of holds that are placed on one day is only tested.
+
+**A matter's findings are true** (src/preservation.stet):
+
+- Under a hold, each signed document has one finding, which is the one in the table above. So it's
+  called lost just if it has no copy, and its last was erased while the hold stood.
+- A document is called secured only under an acknowledged hold that stands, so by the rules above it
+  keeps a copy until the matter is released.
+- Counting a family adds one to a matter's FAMILIES, and each signed document once to its other
+  columns, if the matter's hold is placed there, and otherwise adds nothing. Each finding that's
+  counted goes in its own column. That every family is counted once, and with the findings of the
+  right hold, is only tested.
+- A matter is called released just if it is, and never `secure` or `nothing held` while it counts an
+  unsecured or a lost document. The rest of its status is only tested.
+
+All of this stops before the words. Wording the findings, putting each in the right row, the LOCATION
+column and choosing the families for `--matter` are only tested.
 
 **Checked as it runs:** that the network delivers only messages that were really sent, that the date
 never goes back, and that a hold is placed before it's released. A failure would stop the program.
 That the command always ends, and never stops that way, is only tested.
 
-**Only tested,** besides those: reading the plan, working out its dates and refusing an offsite date
-that comes before the archive date; that the office sends and repeats each request on the right day;
-the network's rates and outages; the trace; and the command line. Random plans (src/samples.tests)
-go through the whole command, and a plain model (src/auditor.tests) uses the plan and the trace to
-check every row of the register, and that each request goes out when it's due and is repeated until
-it's answered.
+**Only tested,** besides those: reading the plan, working out its dates and refusing its mistakes;
+that the office sends and repeats each request on the right day; the network's rates and outages;
+the trace; and the command line. Random plans (src/samples.tests) go through the whole command, and
+a plain model (src/auditor.tests) uses the plan and the trace to check every row of the register,
+and that each request goes out when it's due and is repeated until it's answered. Random plans with
+matters (src/dockets.tests) have to give the same run as their holds typed out, and the model checks
+each matter's row, report and trace.
 
-test/growth.sh times a plan with 150,000 of each kind of line, on a few dates, and one with 300,000
-late holds on different dates. Until it hears of destruction, the office looks over a whole family
-on each day that something happens to it, so one family with tens of thousands of members on
-different dates takes seconds. So do many families that retry for centuries.
+test/growth.sh times a plan with 150,000 each of contracts, amendments, holds and outages, on a few
+dates, and one with 300,000 late holds on different dates. Until it hears of destruction, the office
+looks over a whole family on each day that something happens to it, so one family with tens of
+thousands of members on different dates takes seconds. So do many families that retry for centuries.
+
+test/matters.sh times 100,000 families under 1,000 matters of 100 families each, and a plan with
+100,000 each of parties, matters and repeated `covers` lines. The register works out every finding of
+every matter, so one family of 100,000 documents under 1,000 matters takes seconds too.
