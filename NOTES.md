@@ -2,7 +2,19 @@
 
 ## Open questions
 
-None.
+**Should `certify after` close a disposal while a silent repository may still have a copy?** The
+ticket "Stop waiting for the last reports" has the office certify when the wait ends, whoever is
+silent, and then send nothing more. If working is down with an amendment in it, that would call the
+amendment destroyed and leave it there for good, even one that a late hold is keeping. SPEC.md and
+rule 3 forbid that, and the ticket doesn't withdraw them, so they win: such a disposal stays open past
+the wait, until the office can rule out a copy.
+
+The office has only its own orders and the reports to go by. So it also waits for a repository that
+may have a copy and in fact has none, as when it has purged and its report is late or lost, or it
+missed the transfer. To the office, those look just like a purge that never arrived.
+
+If the auditors need these closed on time too, we suggest a status that doesn't say "destroyed" or
+"certified", with the orders to purge going on.
 
 ## Rules that must always hold
 
@@ -26,6 +38,10 @@ A hold *stands* from the day that it's placed until it's released, so not on its
 10. A document that's called secured keeps a copy until I release the matter.
 11. Each signed document under my matter is counted once. It's called lost just if it has no copy,
     and its last was erased while the hold stood.
+12. No certificate lacks a report unless the plan has `certify after`, and the whole wait has passed
+    since the office first heard of destruction.
+13. A certificate names just the repositories that hadn't reported by its date. A report that comes
+    later changes neither the date nor the names.
 
 ## Other rules
 
@@ -48,7 +64,14 @@ A hold *stands* from the day that it's placed until it's released, so not on its
 - A release takes effect at the office at once. A hold that's released before it's answered is still
   sent, and the disposal waits for its answer.
 - A late hold stops the office's orders to purge, but messages already sent are obeyed. If all three
-  repositories report destruction, the office certifies, even while a hold stands.
+  repositories report destruction, or it stops waiting for the rest, the office certifies, even while
+  a hold stands.
+- With `certify after N days`, the wait ends N days after the office first hears of destruction, once
+  that day's messages have arrived. Holds neither pause it nor restart it.
+- When the wait has ended, the office certifies on the first day that no silent repository may have
+  a copy. One may if the office last heard that a document was there, or has ordered one moved there
+  and hasn't heard that it left. Until then the orders to purge and the statuses go on as usual.
+- From the day of a certificate the office sends nothing for that family. Messages already sent arrive.
 - Once the office has heard of destruction it orders no moves, so what's left stays where it is, even
   partway through a move. As soon as no hold stands, it orders the purge at each repository that
   hasn't reported, without waiting for a retry to come due.
