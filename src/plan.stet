@@ -32,6 +32,7 @@ pub data Plan {
   until: Day,
   conditions: Conditions,
   retry_after: Days,
+  certify_after: Days?,
   families: List<Family>,
   matters: List<Matter>,
 }
@@ -61,6 +62,7 @@ type Draft {
   conditions: Conditions = Conditions {},
   outages: List<Outage> = [],
   retry_after: Days = 7,
+  certify_after: Days? = none,
   families: List<Family> = [],
   matters: List<Matter> = [],
   is_in_matter: Bool = false,  // A matter has begun since the last contract.
@@ -93,6 +95,7 @@ pub fn parse(contents: [u8]) -> Plan {
     until,
     conditions: Conditions { ..draft.conditions, outages: Outages(draft.outages) },
     retry_after: draft.retry_after,
+    certify_after: draft.certify_after,
     families,
     matters: draft.matters,
   }
@@ -144,6 +147,10 @@ fn Draft.read_line(edit self, line: Str) {
       @give_once("retry after")
       @retry_after = read_days(count)
     }
+    ["certify", "after", count, "day" | "days"] => {
+      @give_once("certify after")
+      @certify_after = read_days(count)
+    }
     ["outage", site, "from", from, "through", through] => {
       @outages.push(read_outage(site, from, through))
     }
@@ -183,6 +190,7 @@ table form_of(keyword: Str) -> Str? {
   "duplicate" => "duplicate N%"
   "delay"     => "delay N to N days"
   "retry"     => "retry after N days"
+  "certify"   => "certify after N days"
   "outage"    => "outage REPOSITORY from DATE through DATE"
   "contract"  => "contract NAME signed DATE keep (PERIOD | through DATE)"
   "amendment" => "amendment NAME signed DATE keep (PERIOD | through DATE)"

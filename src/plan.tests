@@ -166,6 +166,21 @@ test "a network that makes no sense is refused" {
     == "1: the outage ends before it begins"
 }
 
+test "the wait for reports has no end unless the plan gives one" {
+  expect parse(settings).certify_after is none
+  expect parse("certify after 1 day\n" + settings).certify_after == 1
+  expect parse(settings + acme + "certify after 3652424 days").certify_after == 3_652_424
+}
+
+test "a wait that's repeated or makes no sense is refused" {
+  expect mistake_in("certify after 5 days\n".repeat(2)) == "2: `certify after` is given twice"
+  expect mistake_in(each("certify", "certify after 5", "certify after 1 month"))
+    == "1: expected `certify after N days`"
+  count = each("0", "-1", "3652425", "soon")
+  expect mistake_in("certify after {count} days")
+    == "1: `{count}` isn't a number of days from 1 to 3652424"
+}
+
 const lee = "matter lee placed 2021-01-01 released 2021-06-01\ncovers contract acme\n"
 
 test "a matter that makes no sense is refused" {
@@ -203,6 +218,7 @@ test "a contract ends the matter above, and a setting doesn't" {
   expect mistake_in(settings + lee + acme + "covers contract acme")
     == "7: a `contract` line has ended the matter above"
   expect mistake_below_acme(lee + "lose 5%\ncovers contract acme") == "none"
+  expect mistake_below_acme(lee + "certify after 5 days\ncovers contract acme") == "none"
 }
 
 test "a `covers` has to reach a family" {
