@@ -1,5 +1,6 @@
 // The office and the three repositories together, for one family. The network is left outside: any
 // message that has ever been sent may be delivered at any time, any number of times, or never.
+import ./network { Days }
 import ./office { Office, Schedule, has_standing_hold }
 import ./protocol { Day, DocumentId, HoldNumber, Message, Site, contract }
 import ./repository { Repository, Response, Stage }
@@ -234,7 +235,7 @@ pub proof fn rules_hold(cluster: Cluster) {
   }
 }
 
-pub fn Cluster.new(schedules: [Schedule], today: Day) -> Cluster {
+pub fn Cluster.new(schedules: [Schedule], today: Day, certify_after: Days? = none) -> Cluster {
   require schedules.size > 0
   claim result.office.schedules == schedules and result.today == today
   claim result.office.holds.size == 0
@@ -242,7 +243,7 @@ pub fn Cluster.new(schedules: [Schedule], today: Day) -> Cluster {
 
   Cluster {
     today,
-    office: Office(schedules),
+    office: Office(schedules, certify_after),
     working: Repository(:working, schedules.size),
     archive: Repository(:archive, schedules.size),
     offsite: Repository(:offsite, schedules.size),
@@ -301,6 +302,8 @@ pub fn Cluster.release_hold(edit self, number: HoldNumber) {
 
   @office.release_hold(number)
 }
+
+pub fn Cluster.stop_waiting(edit self) { @office.stop_waiting(@sent, @today) }
 
 // Has the office write its outstanding requests, and returns them for the network to carry.
 pub fn Cluster.send_requests(edit self) -> List<Message> {

@@ -19,7 +19,7 @@ pub type Status =
   | kept_late(holds: List<Text>)  // Destruction has begun, but a copy is left and holds stand.
   | stopped(holds: List<Text>)    // The same, with no copy.
   | uncertified(silent: List<Site>)
-  | certified(Day)
+  | certified(Day, without: List<Site>)
 
 pub type Outcome = pending | acknowledged(Day) | too_late(destruction_began: Day)
 
@@ -125,7 +125,8 @@ spec fn is_true_status(status: Status, id: DocumentId, family: Family, cluster: 
       and office.certified_on is none
       and silent.size > 0
       and every site: Site { silent.has(site) != office.emptied.has(site) }
-    :certified(day) => not has_any_copy and office.certified_on == day
+    :certified(day, without) =>
+      not has_any_copy and office.certified_on == day and without == office.certified_without
   }
 }
 
@@ -163,7 +164,10 @@ fn status(
 
   document = family.documents[id]
   if document.signed > cluster.today { return :unsigned(document.signed) }
-  if cluster.office.certified_on is some(day) { return :certified(day) }
+  if cluster.office.certified_on is some(day) {
+    return :certified(day, cluster.office.certified_without)
+  }
+
   if cluster.destruction_began_on() is some(day) {
     is_stored = not cluster.copies(id).is_empty()
     if not standing.is_empty() {

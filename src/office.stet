@@ -1,5 +1,6 @@
 // The rules that the records office follows. It orders moves and disposals, sends the reviewers'
 // holds, and certifies disposals. All that it knows of the repositories comes from their reports.
+import ./network { Days }
 import ./protocol { Day, DocumentId, HoldNumber, Message, Report, Site, contract }
 
 // When a document is due to move, and the last day of its own retention period.
@@ -18,10 +19,13 @@ pub data Hold { answer: Answer, is_released: Bool = false }
 
 pub type Office {
   pub readonly schedules: List<Schedule>,
-  pub readonly locations: List<Site>,     // Where each document's last finished move took it.
-  pub readonly holds: List<Hold> = [],    // Hold number n is at index n - 1.
+  pub readonly certify_after: Days?,  // How long it waits for the last reports, if not forever.
+  pub readonly locations: List<Site>,  // Where each document's last finished move took it.
+  pub readonly holds: List<Hold> = [],  // Hold number n is at index n - 1.
   pub readonly emptied: List<Site> = [],  // The repositories that have reported destruction.
+  pub readonly first_heard_on: Day? = none,  // When the first of those reports came.
   pub readonly certified_on: Day? = none,
+  pub readonly certified_without: List<Site> = [],  // The reports that the certificate lacks.
   standing: Size = 0,  // How many holds stand, so that a retry needn't look through them all.
 }
   claim @standing == @holds.count(hold => not hold.is_released)
@@ -31,8 +35,9 @@ pub spec fn has_standing_hold(office: Office) -> Bool {
   any hold in office.holds { not hold.is_released }
 }
 
-pub fn Office.new(schedules: [Schedule]) -> Office {
-  Office { schedules: copy schedules, locations: List.filled(schedules.size, Site.working) }
+pub fn Office.new(schedules: [Schedule], certify_after: Days? = none) -> Office {
+  locations = List.filled(schedules.size, Site.working)
+  Office { schedules: copy schedules, certify_after, locations }
 }
 
 pub fn Office.place_hold(edit self, today: Day) -> HoldNumber {
@@ -56,7 +61,10 @@ fn Office.may_dispose(self, today: Day) -> Bool {
 pub spec fn is_called_for(office: Office, message: Message, today: Day) -> Bool {
   :request(site, request) = message else return false
   if office.emptied.size > 0 {
-    return request == :purge and not office.emptied.has(site) and not has_standing_hold(office)
+    return request == :purge
+      and not office.emptied.has(site)
+      and not has_standing_hold(office)
+      and office.certified_on is none
   }
 
   match request {
@@ -90,6 +98,7 @@ pub fn Office.requests(self, today: Day) -> List<Message> {
 
   var requests = List<Message>()
   if not @emptied.is_empty() {
+    if @certified_on is not none { return requests }
     if @standing > 0 { return requests }  // Even a late hold stops the purge.
 
     for site in Site.all {
@@ -149,6 +158,37 @@ fn Office.record_destruction(edit self, site: Site, today: Day) {
     if hold.answer == :unanswered { hold.answer = :too_late(today) }
   }
 
+  if @first_heard_on is none { @first_heard_on = today }
   @emptied.push_unique(site)
   if @certified_on is none and Site.all.all(each => @emptied.has(each)) { @certified_on = today }
+}
+
+// Returns none unless the office is waiting for reports, and has a limit on that.
+pub fn Office.wait_ends_on(self) -> Day? {
+  if @certified_on is not none { return none }
+  (try @first_heard_on) + (try @certify_after)
+}
+
+// Certifies without the last reports if the wait has ended. A certificate says that every copy is
+// gone (rule 3), so it can't do without a report from a repository that may have one.
+// Of the messages in `sent`, the office looks only at its own orders.
+pub fn Office.stop_waiting(edit self, sent: Set<Message>, today: Day) {
+  end = @wait_ends_on() else return
+  if today < end { return }
+
+  silent = Site.all.filter(site => not @emptied.has(site))
+  if silent.any(site => @may_have_copy(site, sent)) { return }
+
+  @certified_on = today
+  @certified_without = silent
+}
+
+// An order to move can't be recalled, so its transfer may have arrived unreported, or may yet.
+fn Office.may_have_copy(self, site: Site, sent: Set<Message>) -> Bool {
+  for document, location in @locations {
+    if location == site { return true }
+    if location.next() == site and sent.has(:request(location, :move(document))) { return true }
+  }
+
+  false
 }

@@ -83,3 +83,30 @@ test "a late hold doesn't stop the certificate" {
   for site in Site.all { office.receive(site, :destroyed, 8) }
   expect office.certified_on == 8
 }
+
+test "the wait runs from the first report, whatever comes after it" {
+  var office = Office([kept_through(5)], 10)
+  expect office.wait_ends_on() is none
+
+  office.receive(:working, :destroyed, 7)
+  office.release_hold(office.place_hold(8))
+  office.receive(each(Site.working, Site.archive), :destroyed, 9)
+  office.stop_waiting(Set(), 16)
+  expect office.certified_on is none
+
+  office.stop_waiting(Set(), 17)
+  expect office.certified_on == 17 and office.requests(17) == []
+}
+
+test "the office can't do without a report from where it has ordered a document moved" {
+  var office = Office([kept_through(5), kept_through(5)], 10)
+  sent = Set.of([Message.request(:working, :move(each(0, 1)))])
+  office.receive(:working, :destroyed, 7)
+  office.stop_waiting(sent, 17)
+  expect office.certified_on is none
+  expect office.requests(17) == [:request(:archive, :purge), :request(:offsite, :purge)]
+
+  office.receive(:archive, :destroyed, 20)
+  office.stop_waiting(sent, 20)
+  expect office.certified_on == 20 and office.certified_without == [:offsite]
+}

@@ -7,7 +7,7 @@ import ./findings { Outcome, Reason, Status }
 import ./matters { Matter }
 import ./plan { Family }
 import ./preservation { Tally, Verdict }
-import ./protocol { Day, DocumentId, contract }
+import ./protocol { Day, DocumentId, Site, contract }
 import ./simulation { follows_plan }
 
 pub type Register {
@@ -101,11 +101,14 @@ fn describe_status(status: Status) -> Text {
     :kept_late(holds) => "kept for {describe_late_holds(holds)}"
     :stopped(holds) =>
       "no stored copy, not certified: purging stopped for {describe_late_holds(holds)}"
-    :uncertified(silent) =>
-      "no stored copy, not certified: no report from {silent.map(site => site.name).join(", ")}"
-    :certified(day) => "destroyed, certified on {dates.format(day)}"
+    :uncertified(silent) => "no stored copy, not certified: no report from {describe_sites(silent)}"
+    :certified(day, []) => "destroyed, certified on {dates.format(day)}"
+    :certified(day, without) =>
+      "destroyed, certified on {dates.format(day)} without a report from {describe_sites(without)}"
   }
 }
+
+fn describe_sites(sites: [Site]) -> Text { sites.map(site => site.name).join(", ") }
 
 fn describe_reason(reason: Reason) -> Text {
   match reason {

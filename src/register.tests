@@ -134,6 +134,52 @@ test "a late hold doesn't stand on its release day" {
   ]
 }
 
+test "the end of the wait doesn't certify a copy that's left in a silent repository" {
+  wait = "certify after 30 days"
+  expect rows_after_outage("2023-02-28", wait) == [
+    "acme | none | no stored copy, not certified: no report from working",
+    "  acme-prices | working | awaiting destruction, which began on 2022-03-03",
+  ]
+  expect rows_after_outage("2024-01-01", wait)[1]
+    == "  acme-prices | none | destroyed, certified on 2023-03-05"
+}
+
+test "nor one that a late hold keeps" {
+  lines = "certify after 30 days\nhold lee placed 2022-04-01"
+  expect rows_after_outage("2024-01-01", lines)[1]
+    == "  acme-prices | working | kept for late hold lee"
+}
+
+test "an overdue certificate waits only for the repositories that may have a copy" {
+  lines = """
+    certify after 5 days
+    outage working from 2021-01-01 through 2021-01-31
+    outage offsite from 2021-01-01 through 2021-12-31
+    """
+  expect rows_on("2021-02-02", lines)[1]
+    == "  price | none | no stored copy, not certified: no report from working, offsite"
+  expect rows_on(each("2021-02-03", "2030-01-01"), lines)[1]
+    == "  price | none | destroyed, certified on 2021-02-03 without a report from offsite"
+}
+
+// The office hears of destruction on 2020-01-14, and the archive is down from the next day.
+fn amendment_with_archive_age(days: Int) -> Text {
+  rows_of("""
+    until 2020-06-01
+    archive after {days} days
+    offsite after 20 years
+    certify after 30 days
+    outage archive from 2020-01-15 through 2020-12-31
+    contract acme signed 2020-01-01 keep 10 days
+    amendment price signed 2020-01-01 keep 10 days
+    """)[1]
+}
+
+test "a move that comes due too late to be ordered doesn't hold up the certificate" {
+  expect amendment_with_archive_age(each(13, 14, 43))
+    == "  price | none | destroyed, certified on 2020-02-13 without a report from archive"
+}
+
 test "only the holds that stand are given as reasons, each by its own name" {
   holds = """
     hold first placed 2020-01-01

@@ -123,10 +123,11 @@ pub fn run<E>(
 
   calendar = appointments(family)
   first_day = min(calendar[0].0, plan.until)
+  schedules = family.documents.map(document => document.schedule)
   var simulation = Simulation {
     family,
     conditions: plan.conditions,
-    cluster: Cluster(family.documents.map(document => document.schedule), first_day),
+    cluster: Cluster(schedules, first_day, plan.certify_after),
     network: Network(plan.conditions, rng),
     retries: Retries(plan.retry_after),
     calendar,
@@ -146,7 +147,13 @@ fn Simulation.next_busy_day(self) -> Day? {
   claim if @calendar.get(@kept) is some((next, _)) { result is some(day) and day <= next }
 
   next_appointment = @calendar.get(@kept).map(((day, _)) => day)
-  [next_appointment, @network.next_arrival(), @retries.next_due()].filter_map(day => day).min()
+  days = [next_appointment, @network.next_arrival(), @retries.next_due(), @coming_deadline()]
+  days.filter_map(day => day).min()
+}
+
+fn Simulation.coming_deadline(self) -> Day? {
+  day = try @cluster.office.wait_ends_on()
+  if day > @cluster.today { day } else { none }
 }
 
 // The office writes last, so it never orders a disposal or a purge on the day that a hold is
@@ -169,8 +176,14 @@ fn Simulation.live<E>(edit self, today: Day, observe: fn(Event) fails E) {
     }
   }
 
-  while @network.collect(today) is some(message) { @deliver(message, observe) }
+  var has_news = false
+  while @network.collect(today) is some(message) {
+    if message is :report(_, _) { has_news = true }
+    @deliver(message, observe)
+  }
 
+  // If the office can't certify on the day that the wait ends, only a report can change that.
+  if has_news or @cluster.office.wait_ends_on() == today { @cluster.stop_waiting() }
   if @cluster.office.certified_on == today { observe(:certified) }
 
   proof keeping_follows_plan(@cluster, @family, @calendar, @kept)
