@@ -7,9 +7,9 @@ import ./samples { Dispute, File, Paper, Sample }
 const sites: List<Text> = ["working", "archive", "offsite"]
 
 // One family's part of the trace.
-pub type Story { file: File, until: Day, lines: List<(Day, Text)> }
+pub type Story { file: File, certify_after: Int?, until: Day, lines: List<(Day, Text)> }
 
-pub fn Story.new(file: File, trace: Str, until: Day) -> Story {
+pub fn Story.new(sample: Sample, file: File, trace: Str, until: Day) -> Story {
   var lines = List<(Day, Text)>()
   for line in trace.lines() {
     if line.cut_text(" {file.name()}: ") is (date, some(event)) {
@@ -17,7 +17,7 @@ pub fn Story.new(file: File, trace: Str, until: Day) -> Story {
     }
   }
 
-  Story { file, until, lines }
+  Story { file, certify_after: sample.certify_after, until, lines }
 }
 
 fn Story.days_of(self, event: Str) -> List<Day> {
@@ -31,6 +31,29 @@ fn destroyed_at(site: Str) -> Text { "word that the family is destroyed at {site
 
 fn Story.destruction_began(self) -> Day? {
   sites.filter_map(site => @day_of("{site} sends office {destroyed_at(site)}")).min()
+}
+
+fn Story.silent_on(self, day: Day) -> List<Text> {
+  sites.filter(site => not is_by(@day_of("office gets {destroyed_at(site)}"), day))
+}
+
+// The office has had a paper sent to this repository, and hasn't heard that it left.
+fn Story.is_in_doubt(self, site: Text, day: Day) -> Bool {
+  at = sites.find(site) else panic("there's no such repository")
+  @file.papers.any(paper => {
+    (at == 0 or is_by(@day_of("office sends {sites[at - 1]} the order to move {paper.name}"), day))
+      and not is_by(@day_of("office gets word that {paper.name} has left {site}"), day)
+  })
+}
+
+// The day on which the certificate is due, if that's come.
+fn Story.certified(self) -> Day? {
+  news = try @day_of("office gets {destroyed_at("")}")
+  end = @certify_after.map(days => news + days)
+  days = @days_of("office gets") + [end].filter_map(day => day)
+  days.sorted().first_where(day => {
+    day <= @until and @silent_on(day).all(site => is_by(end, day) and not @is_in_doubt(site, day))
+  })
 }
 
 fn Story.acknowledged(self, dispute: Dispute) -> Day? {
@@ -100,18 +123,18 @@ fn Story.status(self, paper: Paper) -> Text {
     return "awaiting destruction, which began on {dates.format(began)}"
   }
 
-  silent = sites.filter(site => not @has("office gets {destroyed_at(site)}"))
-  if not silent.is_empty() {
+  certified = @certified() else {
     if late != "" {
       return "no stored copy, not certified: purging stopped for {late}"
     }
 
-    return "no stored copy, not certified: no report from {silent.join(", ")}"
+    return "no stored copy, not certified: no report from {@silent_on(@until).join(", ")}"
   }
 
-  last_report = sites.filter_map(site => @day_of("office gets {destroyed_at(site)}")).max() else 0
-  expect @days_of("office certifies the disposal") == [last_report]
-  "destroyed, certified on {dates.format(last_report)}"
+  expect @days_of("office certifies the disposal") == [certified]
+  silent = @silent_on(certified)
+  ending = if silent.is_empty() { "" } else { " without a report from {silent.join(", ")}" }
+  "destroyed, certified on {dates.format(certified)}{ending}"
 }
 
 fn Story.document_row(self, paper: Paper) -> Text {
@@ -141,7 +164,7 @@ fn Story.hold_row(self, dispute: Dispute) -> Text {
 pub fn expected_register(sample: Sample, trace: Str, until: Day) -> List<Text> {
   var documents = List<Text>(), holds = List<Text>()
   for file in sample.files {
-    story = Story(file, trace, until)
+    story = Story(sample, file, trace, until)
     for paper in file.papers { documents.push(story.document_row(paper)) }
     for dispute in story.placed_disputes() { holds.push(story.hold_row(dispute)) }
   }
@@ -186,7 +209,7 @@ pub data Summary { matter: Dispute, until: Day, families: List<Text>, rows: List
 pub fn Summary.new(matter: Dispute, sample: Sample, trace: Str, until: Day) -> Summary {
   var families = List<Text>(), rows = List<Text>()
   for file in sample.files {
-    story = Story(file, trace, until)
+    story = Story(sample, file, trace, until)
     hold = story.placed_disputes().first_where(each => each.name == matter.name) else continue
     families.push(file.name())
     for paper in file.papers.filter(paper => paper.signed <= until) {
@@ -240,10 +263,12 @@ fn Story.expect_request(self, to: [Text], what: Str, retry_after: Int, is_due: f
 pub fn Story.expect_punctuality(self, sample: Sample) {
   emptied = sites.map(site => @day_of("office gets {destroyed_at(site)}"))
   news = emptied.filter_map(day => day).min()
+  certified = @certified()
+  expect @days_of("office certifies the disposal") == [certified].filter_map(day => day)
   for at, site in sites {
     @expect_request([site], "the order to purge", sample.retry_after, day => {
       is_by(news, day)
-        and not is_by(emptied[at], day)
+        and not (is_by(emptied[at], day) or is_by(certified, day))
         and not @file.disputes.any(dispute => dispute.stands_on(day))
     })
   }
@@ -292,16 +317,25 @@ pub fn Story.expect_holds_obeyed(self) {
   }
 }
 
+// Rule 3, whatever the model says of the certificate's date. The office falls silent too.
+pub fn Story.expect_nothing_after_certificate(self) {
+  certified = @day_of("office certifies the disposal") else return
+  expect @days_of("office sends").all(day => day < certified)
+  for paper in @file.papers {
+    expect @location(paper) == "none" and is_by(@last_erased(paper), certified)
+  }
+}
+
 // Rule 6, for a story that has gone on long after the plan's last date.
 pub fn Story.expect_finished(self) {
   is_held = @file.disputes.any(dispute => {
     dispute.released is none and @acknowledged(dispute) is not none
   })
 
-  // Under a late hold, a disposal is only finished if orders that were already sent get through.
-  is_stopped = not is_held
-    and @file.disputes.any(dispute => dispute.released is none)
-    and not sites.all(site => @has("office gets {destroyed_at(site)}"))
+  // Under a late hold, a disposal is only finished if orders that were already sent get through,
+  // or the wait ends with nothing left.
+  is_stopped =
+    not is_held and @file.disputes.any(dispute => dispute.released is none) and @certified() is none
 
   expect @has("office certifies the disposal") == not (is_held or is_stopped)
   if is_stopped {

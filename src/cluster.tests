@@ -65,7 +65,10 @@ fn Cluster.settle(edit self) {
 fn expect_no_harm(before: Cluster, after: Cluster) {
   if after.is_kept() { expect after.has_every_document() }
   if after.office.certified_on is not none { expect after.has_no_copy() }
-  if before.office.certified_on is some(day) { expect after.office.certified_on == day }
+  if before.office.certified_on is some(day) {
+    expect after.office.certified_on == day
+    expect after.office.certified_without == before.office.certified_without
+  }
 
   for index, hold in before.office.holds {
     if hold.answer != :unanswered { expect after.office.holds[index].answer == hold.answer }
@@ -136,11 +139,12 @@ fn expect_to_finish(edit cluster: Cluster) {
   }
 }
 
-fn survive_hostile_run(schedules: [Schedule], take rng: random.Rng) {
-  var cluster = Cluster(schedules, 0)
+fn survive_hostile_run(schedules: [Schedule], take rng: random.Rng, certify_after: Days? = none) {
+  var cluster = Cluster(schedules, 0, certify_after)
   for _ in 0..rng.below(400) {
     before = cluster
     cluster.take_hostile_step(edit rng)
+    cluster.stop_waiting()
     expect_no_harm(before, cluster)
     expect_erasures_dated(before, cluster)
   }
@@ -174,6 +178,29 @@ test "the same goes for a family of any size and dates" (seed: u32) {
     schedules = random_schedules(edit rng)
     survive_hostile_run(schedules, rng)
   }
+}
+
+test "and for an office that stops waiting for reports after a day" (seed: u32) {
+  for run in 0..20 {
+    var rng = random.stream(seed, run)
+    schedules = random_schedules(edit rng)
+    survive_hostile_run(schedules, rng, 1)
+  }
+}
+
+test "the wait doesn't end in a certificate while a transfer could still bring a copy" {
+  staying = Schedule { archive_on: 9, offsite_on: 9, keep_through: 0 }
+  var cluster = Cluster([staying, Schedule { ..staying, archive_on: 1 }], 2, 1)
+  _ = cluster.send_requests()
+  _ = cluster.deliver(:request(:working, :move(1)))
+  _ = cluster.deliver(:request(:working, :dispose(0)))
+  _ = cluster.deliver(:report(:working, :destroyed))
+  cluster.advance_to(3)
+  cluster.stop_waiting()
+  expect cluster.has_no_copy() and cluster.office.certified_on is none
+
+  _ = cluster.deliver(:request(:archive, :transfer(1, 0)))
+  expect cluster.copies(1) == [:archive]
 }
 
 test "a race is won by whichever reaches the contract first" {

@@ -164,33 +164,69 @@ fn audited_trace(sample: Sample, until: Day) -> Text {
   trace
 }
 
-test "on any day, the register agrees with the plan and the trace" (seed: u32) with scenarios {
-  var rng = random.new(seed)
-  sample = Sample(edit rng)
+fn audit_some_days(sample: Sample, edit rng: random.Rng) {
   dates = [rng.below(20) - 2, 18 + rng.below(15), 33 + rng.below(40)]
   with_tool(() => {
     for offset in dates { _ = audited_trace(sample, samples.first_day + offset) }
   })
 }
 
-test "everything is done on its day, and finished in the end" (seed: u32) with scenarios {
+test "on any day, the register agrees with the plan and the trace" (seed: u32) with scenarios {
   var rng = random.new(seed)
   sample = Sample(edit rng)
+  audit_some_days(sample, edit rng)
+}
+
+test "it agrees when the wait for reports has an end, too" (seed: u32) with scenarios {
+  var rng = random.new(seed)
+  sample = Sample.with_wait(edit rng)
+  audit_some_days(sample, edit rng)
+}
+
+fn audit_whole_run(sample: Sample, edit rng: random.Rng) {
   soon = samples.first_day + rng.below(90)
   much_later = samples.first_day + 36_500
   with_tool(() => {
     start = audited_trace(sample, soon)
     whole = audited_trace(sample, much_later)
     for file in sample.files {
-      so_far = Story(file, start, soon)
+      so_far = Story(sample, file, start, soon)
       so_far.expect_punctuality(sample)
 
-      story = Story(file, whole, much_later)
+      story = Story(sample, file, whole, much_later)
       story.expect_holds_obeyed()
+      story.expect_nothing_after_certificate()
       story.expect_finished()
       expect so_far.is_start_of(story)
     }
   })
+}
+
+test "everything is done on its day, and finished in the end" (seed: u32) with scenarios {
+  var rng = random.new(seed)
+  sample = Sample(edit rng)
+  audit_whole_run(sample, edit rng)
+}
+
+test "so it is when the wait for reports has an end" (seed: u32) with scenarios {
+  var rng = random.new(seed)
+  sample = Sample.with_wait(edit rng)
+  audit_whole_run(sample, edit rng)
+}
+
+test "the random plans lead to a certificate without each repository" with scenarios {
+  var registers = ""
+  with_tool(() => {
+    for seed in 0..200 {
+      var rng = random.new(seed)
+      input = Sample.with_wait(edit rng).plan(samples.first_day + 200)
+      registers.add(run_command("", input: input).stdout)
+    }
+  })
+
+  for silent in ["working", "archive", "offsite", "archive, offsite"] {
+    expect registers.count("without a report from {silent}\n") >= 5
+  }
 }
 
 test "a late hold stops the order that's due on its day, and its release sends it" with scenarios {
@@ -505,6 +541,14 @@ test "on any day, what's said of a matter agrees with the plan and the trace" (s
       audit_matters(docket, samples.first_day + offset, seed)
     }
   })
+}
+
+test "a certificate that lacks reports leaves what's said of a matter true" (seed: u32)
+    with scenarios {
+  var rng = random.new(seed)
+  var docket = Docket(edit rng)
+  docket.sample.certify_after = rng.between(1, 12)
+  with_tool(() => audit_matters(docket, samples.first_day + 25 + rng.below(40), seed))
 }
 
 // Rule 10, from nothing but what's printed.

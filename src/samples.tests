@@ -25,6 +25,7 @@ pub data Sample {
   archive_after: Int,
   offsite_after: Int,
   retry_after: Int,
+  certify_after: Int? = none,
   network: Text,
   files: List<File>,
 }
@@ -41,6 +42,14 @@ pub fn Sample.new(edit rng: random.Rng) -> Sample {
     network: random_network(edit rng),
     files,
   }
+}
+
+// Moves may come due much later than in other samples, so that a repository is often never used.
+pub fn Sample.with_wait(edit rng: random.Rng) -> Sample {
+  var sample = Sample(edit rng)
+  sample.certify_after = rng.between(1, 12)
+  sample.offsite_after += rng.below(2) * 30
+  sample
 }
 
 // No name begins with another, so a line of the trace can be found by how it begins.
@@ -76,7 +85,8 @@ fn random_network(edit rng: random.Rng) -> Text {
 }
 
 pub fn Sample.settings(self, until: Day) -> Text {
-  "until {dates.format(until)}\nretry after {@retry_after} days\n{@network}"
+  wait = @certify_after.map(days => "certify after {days} days\n") else ""
+  "until {dates.format(until)}\nretry after {@retry_after} days\n{wait}{@network}"
     + "archive after {@archive_after} days\noffsite after {@offsite_after} days\n"
 }
 
