@@ -147,8 +147,13 @@ fn Simulation.next_busy_day(self) -> Day? {
   claim if @calendar.get(@kept) is some((next, _)) { result is some(day) and day <= next }
 
   next_appointment = @calendar.get(@kept).map(((day, _)) => day)
-  days = [next_appointment, @network.next_arrival(), @retries.next_due(), @coming_deadline()]
-  days.filter_map(day => day).min()
+  next_message = sooner(@network.next_arrival(), @retries.next_due())
+  sooner(sooner(next_appointment, next_message), @coming_deadline())
+}
+
+fn sooner(one: Day?, other: Day?) -> Day? {
+  (some(first), some(second)) = (one, other) else return one else other
+  min(first, second)
 }
 
 fn Simulation.coming_deadline(self) -> Day? {
