@@ -1,7 +1,7 @@
 // The office and the three repositories together, for one family. The network is left outside: any
 // message that has ever been sent may be delivered at any time, any number of times, or never.
 import ./network { Days }
-import ./office { Office, Schedule, has_standing_hold }
+import ./office { Office, Schedule, has_standing_hold, has_waited, is_ruled_out }
 import ./protocol { Day, DocumentId, HoldNumber, Message, Site, contract }
 import ./repository { Repository, Response, Stage }
 
@@ -15,10 +15,12 @@ pub type Cluster {
   pub readonly offsite: Repository,
   pub readonly sent: Set<Message> = Set(),
 }
-  // These three carry `rules_hold`, below, from each step to the next.
+  // These five carry `rules_hold`, below, from each step to the next.
   claim is_consistent(self)
   claim every message in @sent { is_justified(self, message) }
   claim every message in @sent { is_in_range(self, message) }
+  claim every message in @sent { follows_an_order(self, message) }
+  claim every document in 0..@office.schedules.size { is_where_ordered(self, document) }
 
   // A certificate or an answer is never taken back, and no retention period changes.
   claim every method {
@@ -28,6 +30,24 @@ pub type Cluster {
       and every index, hold in old @office.holds {
         hold.answer == :unanswered or @office.holds[index].answer == hold.answer
       }
+  }
+
+  // Rule 13. A certificate names just the repositories that hadn't reported, and the names stay.
+  claim every method {
+    if @office.certified_on == old @office.certified_on {
+      @office.certified_without == old @office.certified_without
+    } else {
+      every site: Site {
+        @office.certified_without.has(site) != @office.emptied.has(site)
+      }
+    }
+  }
+
+  // The wait begins with the first report of destruction, and nothing moves its start or its end.
+  claim every method {
+    is_first_news = (old @office.emptied).size == 0 and @office.emptied.size > 0
+    @office.certify_after == old @office.certify_after
+      and @office.first_heard_on == if is_first_news { @today } else { old @office.first_heard_on }
   }
 
   // Once destruction has begun, its date is fixed, and no more holds are acknowledged. That's what
@@ -238,7 +258,7 @@ pub proof fn rules_hold(cluster: Cluster) {
 pub fn Cluster.new(schedules: [Schedule], today: Day, certify_after: Days? = none) -> Cluster {
   require schedules.size > 0
   claim result.office.schedules == schedules and result.today == today
-  claim result.office.holds.size == 0
+  claim result.office.holds.size == 0 and result.office.certify_after == certify_after
   claim every document in 0..schedules.size { last_erased_on(result, document) is none }
 
   Cluster {
@@ -303,7 +323,16 @@ pub fn Cluster.release_hold(edit self, number: HoldNumber) {
   @office.release_hold(number)
 }
 
-pub fn Cluster.stop_waiting(edit self) { @office.stop_waiting(@sent, @today) }
+pub fn Cluster.stop_waiting(edit self) {
+  claim @today == old @today and @office.holds == old @office.holds
+
+  // Once the wait has passed, only a repository that may have a copy holds up the certificate.
+  claim if has_waited(old @office, @today) and can_vouch(old self) {
+    @office.certified_on is not none
+  }
+
+  @office.stop_waiting(@sent, @today)
+}
 
 // Has the office write its outstanding requests, and returns them for the network to carry.
 pub fn Cluster.send_requests(edit self) -> List<Message> {
@@ -314,6 +343,8 @@ pub fn Cluster.send_requests(edit self) -> List<Message> {
   claim if has_standing_hold(@office) {
     every message in result { not orders_destruction(message) }
   }
+
+  claim if @office.certified_on is not none { result.size == 0 }
 
   requests = @office.requests(@today)
   @sent.extend(requests)

@@ -29,6 +29,16 @@ pub type Office {
   standing: Size = 0,  // How many holds stand, so that a retry needn't look through them all.
 }
   claim @standing == @holds.count(hold => not hold.is_released)
+  claim (@first_heard_on is none) == (@emptied.size == 0)
+
+  // Rule 12. No certificate lacks a report unless the whole wait has passed.
+  claim if @certified_without.size > 0 { @certified_on is some(day) and has_waited(self, day) }
+
+pub spec fn has_waited(office: Office, today: Day) -> Bool {
+  office.first_heard_on is some(heard)
+    and office.certify_after is some(wait)
+    and heard + wait <= today
+}
 
 // A hold stands until it's released, whatever its answer.
 pub spec fn has_standing_hold(office: Office) -> Bool {
@@ -183,8 +193,18 @@ pub fn Office.stop_waiting(edit self, sent: Set<Message>, today: Day) {
   @certified_without = silent
 }
 
+// The office has heard that each document left this repository, or has never ordered it there.
+pub spec fn is_ruled_out(office: Office, site: Site, sent: Set<Message>) -> Bool {
+  every document, location in office.locations {
+    location != site
+      and (location.next() != site or not sent.has(:request(location, :move(document))))
+  }
+}
+
 // An order to move can't be recalled, so its transfer may have arrived unreported, or may yet.
 fn Office.may_have_copy(self, site: Site, sent: Set<Message>) -> Bool {
+  claim result == not is_ruled_out(self, site, sent)
+
   for document, location in @locations {
     if location == site { return true }
     if location.next() == site and sent.has(:request(location, :move(document))) { return true }

@@ -105,6 +105,7 @@ pub fn run<E>(
 ) -> Cluster {
   proved require has_holds_in_order(family)
   claim if succeeds { result.today == plan.until and follows_plan(result, family) }
+  claim if succeeds { result.office.certify_after == plan.certify_after }
 
   // Rules 1 and 2, in the plan's terms.
   claim if succeeds {

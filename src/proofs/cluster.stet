@@ -126,14 +126,26 @@ spec fn are_repositories_consistent(cluster: Cluster) -> Bool {
       or cluster.working.latest_hold <= cluster.archive.latest_hold)
 }
 
+spec fn is_closed(office: Office, site: Site) -> Bool {
+  office.emptied.has(site) or office.certified_without.has(site)
+}
+
+// Each repository has reported destruction, or can't have a copy.
+spec fn can_vouch(cluster: Cluster) -> Bool {
+  every site: Site {
+    cluster.office.emptied.has(site) or is_ruled_out(cluster.office, site, cluster.sent)
+  }
+}
+
 // The office may be behind the repositories, but is never wrong about them.
 spec fn is_office_right(cluster: Cluster) -> Bool {
   office = cluster.office
   (every site in office.emptied { has_tombstone(cluster, site) })
     and (office.certified_on is not none)
-      == (office.emptied.has(:working)
-        and office.emptied.has(:archive)
-        and office.emptied.has(:offsite))
+      == (is_closed(office, :working)
+        and is_closed(office, :archive)
+        and is_closed(office, :offsite))
+    and (office.certified_on is none or can_vouch(cluster))
     and every index, hold in office.holds {
       match hold.answer {
         :unanswered => office.emptied.size == 0
@@ -175,6 +187,30 @@ spec fn is_in_range(cluster: Cluster, message: Message) -> Bool {
     :request(_, :hold(number)) | :report(_, :held(number)) => 1 <= number <= holds
     else => true
   }
+}
+
+// Every step of a move goes back to the office's order.
+spec fn follows_an_order(cluster: Cluster, message: Message) -> Bool {
+  match message {
+    :request(:archive, :transfer(document, _)) => is_ordered_from(cluster, :working, document)
+    :request(:offsite, :transfer(document, _)) => is_ordered_from(cluster, :archive, document)
+    :request(site, :receipt(document)) | :report(site, :moved(document)) =>
+      is_ordered_from(cluster, site, document)
+    else => true
+  }
+}
+
+spec fn is_ordered_from(cluster: Cluster, site: Site, document: DocumentId) -> Bool {
+  cluster.sent.has(:request(site, :move(document)))
+}
+
+// Even once destruction has begun, no copy is ahead of the office's orders or behind its reports.
+spec fn is_where_ordered(cluster: Cluster, document: DocumentId) -> Bool {
+  location = cluster.office.locations.get(document) else return false
+  (not has_copy(cluster, :archive, document) or is_ordered_from(cluster, :working, document))
+    and (not has_copy(cluster, :offsite, document) or is_ordered_from(cluster, :archive, document))
+    and (location == :working or stage(cluster, :working, document) == :gone)
+    and (location != :offsite or stage(cluster, :archive, document) == :gone)
 }
 
 // What was true when a message was sent, and stays true however long it's delayed.

@@ -19,6 +19,7 @@ spec fn is_later(before: Cluster, after: Cluster) -> Bool {
         and (stage(before, site, contract) == :awaited or stage(after, site, contract) != :awaited)
     })
     and (before.office.emptied.size == 0 or after.office.emptied.size > 0)
+    and (before.office.certified_on is none or after.office.certified_on is not none)
     and (not has_begun_destruction(before) or has_begun_destruction(after))
     and every message in before.sent { after.sent.has(message) }
 }
@@ -153,7 +154,7 @@ proof fn each_round_gets_further(before: Cluster, after: Cluster, round: Int) {
     }
   }
 
-  if office.emptied.size > 0 and not has_standing_hold(office) {
+  if office.emptied.size > 0 and not has_standing_hold(office) and office.certified_on is none {
     prove is_done(after, :request(:working, :purge))
     prove is_done(after, :request(:archive, :purge))
     prove is_done(after, :request(:offsite, :purge))
