@@ -58,6 +58,7 @@ begins with `#` starts a comment.
 | `duplicate N%` | The share of the others that arrive twice. 0% by default. |
 | `delay N to N days` | How long a message takes. 1 day by default. |
 | `retry after N days` | When the office repeats an unanswered request. 7 days by default. |
+| `certify after N days` | When the office [stops waiting](#certifying-without-the-last-reports) for reports of destruction. Never, by default. |
 | `outage REPOSITORY from DATE through DATE` | `working`, `archive` or `offsite` misses whatever arrives. |
 
 ## Matters
@@ -125,14 +126,15 @@ There are four nodes: a records office (src/office.stet) and three repositories
 - **Racing.** The office orders a disposal when every retention period has ended and every hold is
   answered and released. It can't recall the order, but a later hold that gets there first outranks it.
 - **Destroying.** A repository erases its copies of the family and keeps a tombstone, which refuses
-  any transfer. The office has the others do the same, and certifies when all three have reported.
+  any transfer. The office has the others do the same, and certifies when all three have reported,
+  or when it [stops waiting](#certifying-without-the-last-reports).
 - **Stopping.** A hold *stands* from the day that it's placed until it's released, so not on its
   release day. While any stands, however late, the office sends no order to purge. What's left stays
   where it is, and the office orders the purge on the first day that no hold stands.
 
 **A late hold is no promise that anything survives.** Messages that were already sent can't be
-recalled, and are obeyed. If all three repositories report destruction, the office certifies the
-disposal, even while a hold stands.
+recalled, and are obeyed. If all three repositories report destruction, or the office stops waiting
+for the rest, it certifies the disposal, even while a hold stands.
 
 The register says "destroyed" only of a certified disposal. From the start of destruction until the
 certificate, a document's status is one of these:
@@ -144,6 +146,21 @@ certificate, a document's status is one of these:
 | yes | no | `awaiting destruction, which began on DATE` |
 | no | no | `no stored copy, not certified: no report from working, offsite` |
 
+## Certifying without the last reports
+
+With `certify after N days`, a wait begins on the day that the office first hears that a family is
+destroyed anywhere. Holds neither pause it nor restart it. N days later, once that day's messages have
+arrived, the office certifies without the repositories that are still silent, and sends nothing more
+for that family. A later report changes neither the date nor the names.
+
+    destroyed, certified on 2022-04-03 without a report from archive, offsite
+
+**A disposal stays open past the wait while a silent repository may have a copy,** since a certificate
+says that every copy is gone. A repository may have one if the office last heard that a document was
+there, or has ordered one moved there and hasn't heard that it left. The orders to purge and the
+statuses then go on as usual, and the office certifies on the first day that no such repository is
+silent. NOTES.md has a question for the owner about this.
+
 ## What's proved, and what's tested
 
 The proofs cover any number of documents and holds. They take it that nodes keep what they've stored
@@ -154,7 +171,12 @@ and agree on the date, and that memory doesn't run out.
 - From the moment that a repository acknowledges a hold until it's released, every document in the
   family has a copy.
 - So does every document, through the last day of any member's retention period.
-- Once a disposal is certified, no repository has a copy, then or later.
+- Once a disposal is certified, no repository has a copy, then or later, even one that hasn't reported.
+- No certificate lacks a report unless the whole wait has passed since the office first heard of
+  destruction. It names just the repositories that hadn't reported when it was written, and its date
+  and names never change. From then on the office writes no requests.
+- If the office looks once the wait has passed, and no silent repository may have a copy, it
+  certifies. That it looks on the right days, and after that day's messages, is only tested.
 - Until destruction begins, no document is lost, or moves before it's old enough. Its only copies are
   where the office last heard it was and, if it's due to move, in the next repository.
 - The office calls a hold too late only if destruction has begun and no repository acknowledged it.
@@ -176,10 +198,10 @@ about is only tested.
 
 **A run follows the plan** (src/simulation.stet). Whenever the office sends requests, and on the
 register's date, it has the plan's dates and exactly the holds that the plan has placed and released
-by then. So on that date the family is whole if an acknowledged hold hasn't been released in the
-plan, or a retention period hasn't ended. None of the requests that the office posts, first or
-repeated, orders destruction on a day when one of the plan's holds stands. This starts from the plan
-as it was read.
+by then. Its wait is the plan's. So on that date the family is whole if an acknowledged hold hasn't
+been released in the plan, or a retention period hasn't ended. None of the requests that the office
+posts, first or repeated, orders destruction on a day when one of the plan's holds stands. This
+starts from the plan as it was read.
 
 **The register's findings are true** (src/findings.stet):
 
@@ -192,6 +214,7 @@ as it was read.
   acknowledged.
 - It's shown as awaiting the disposal order only if every period has ended and every hold so far is
   acknowledged and released, and as destroyed only if its disposal is certified and it has no copy.
+  The date and the missing reports are then the certificate's.
 - A hold is shown as acknowledged just if the office has its acknowledgment, and as too late just if
   it hasn't and destruction has begun. No repository has then acknowledged it, and none ever will.
 
@@ -224,7 +247,8 @@ That the command always ends, and never stops that way, is only tested.
 that the office sends and repeats each request on the right day; the network's rates and outages;
 the trace; and the command line. Random plans (src/samples.tests) go through the whole command, and
 a plain model (src/auditor.tests) uses the plan and the trace to check every row of the register,
-and that each request goes out when it's due and is repeated until it's answered. Random plans with
+and that each request goes out when it's due and is repeated until it's answered. With
+`certify after`, it also checks the certificate's date and the order of its names. Random plans with
 matters (src/dockets.tests) have to give the same run as their holds typed out, and the model checks
 each matter's row, report and trace.
 
@@ -232,6 +256,9 @@ test/growth.sh times a plan with 150,000 each of contracts, amendments, holds an
 dates, and one with 300,000 late holds on different dates. Until it hears of destruction, the office
 looks over a whole family on each day that something happens to it, so one family with tens of
 thousands of members on different dates takes seconds. So do many families that retry for centuries.
+
+test/waiting.sh times 100,000 families that are certified without offsite, one family of 150,000
+amendments whose certificate is overdue for a thousand years, and the longest wait.
 
 test/matters.sh times 100,000 families under 1,000 matters of 100 families each, and a plan with
 100,000 each of parties, matters and repeated `covers` lines. The register works out every finding of
