@@ -164,19 +164,22 @@ silent. NOTES.md has a question for the owner about this.
 ## What's proved, and what's tested
 
 The proofs cover any number of documents and holds. They take it that nodes keep what they've stored
-and agree on the date, and that memory doesn't run out.
+and agree on the date, and that memory doesn't run out. They start from the plan as it was read, and
+end before anything is put into words.
 
 **The nodes do no harm** (src/cluster.stet), however messages are lost, repeated, delayed or reordered:
 
 - From the moment that a repository acknowledges a hold until it's released, every document in the
   family has a copy.
-- So does every document, through the last day of any member's retention period.
+- Every document also has a copy until the last of its family's retention periods has ended.
 - Once a disposal is certified, no repository has a copy, then or later, even one that hasn't reported.
-- No certificate lacks a report unless the whole wait has passed since the office first heard of
-  destruction. It names just the repositories that hadn't reported when it was written, and its date
-  and names never change. From then on the office writes no requests.
-- If the office looks once the wait has passed, and no silent repository may have a copy, it
-  certifies. That it looks on the right days, and after that day's messages, is only tested.
+- No certificate lacks a report unless the whole `certify after` wait has passed since the office first
+  heard of destruction.
+- A certificate names exactly the repositories that hadn't reported when it was written, and its date
+  and names never change. From then on the office writes no requests. That it's written after all of
+  that day's reports have arrived is only tested.
+- When the office checks on a disposal whose wait has passed, it certifies unless a silent repository
+  may have a copy. That it checks on the right days, so that the certificate isn't late, is only tested.
 - Until destruction begins, no document is lost, or moves before it's old enough. Its only copies are
   where the office last heard it was and, if it's due to move, in the next repository.
 - The office calls a hold too late only if destruction has begun and no repository acknowledged it.
@@ -196,12 +199,14 @@ disposal that has begun is certified. That proof takes the requests one after an
 and the holds standing still. That the simulated network and the retry timers bring the same end
 about is only tested.
 
-**A run follows the plan** (src/simulation.stet). Whenever the office sends requests, and on the
-register's date, it has the plan's dates and exactly the holds that the plan has placed and released
-by then. Its wait is the plan's. So on that date the family is whole if an acknowledged hold hasn't
-been released in the plan, or a retention period hasn't ended. None of the requests that the office
-posts, first or repeated, orders destruction on a day when one of the plan's holds stands. This
-starts from the plan as it was read.
+**A run follows the plan** (src/simulation.stet):
+
+- Whenever the office sends requests, and on the register's date, it has the plan's dates and exactly
+  the holds that the plan has placed and released by then. It uses the plan's `certify after`.
+- On the register's date, every document in a family has a copy if an acknowledged hold on it still
+  stands in the plan, or any of its retention periods is still running.
+- The office neither sends nor repeats an order to destroy a family on a day when one of the plan's
+  holds on it stands.
 
 **The register's findings are true** (src/findings.stet):
 
@@ -209,35 +214,32 @@ starts from the plan as it was read.
   hold or the member that it names. Until destruction begins, the reasons include every hold that's
   unanswered or unreleased, the document's own period while it runs, and the family's longest while
   it runs.
-- From then until the certificate, its status is the one for whether it has a copy and whether a hold
-  stands. The late holds that it names are just those that stand, in order, and none of them is
-  acknowledged.
+- From the start of destruction until the certificate, its status is the one in
+  [the table of statuses](#the-rules-that-the-nodes-follow). The late holds that it names are exactly
+  those that stand, in order, and none of them is acknowledged.
 - It's shown as awaiting the disposal order only if every period has ended and every hold so far is
   acknowledged and released, and as destroyed only if its disposal is certified and it has no copy.
   The date and the missing reports are then the certificate's.
-- A hold is shown as acknowledged just if the office has its acknowledgment, and as too late just if
-  it hasn't and destruction has begun. No repository has then acknowledged it, and none ever will.
+- A hold is shown as acknowledged exactly when the office has its acknowledgment. Otherwise it's shown
+  as too late exactly when destruction has begun, and then no repository has acknowledged it or ever will.
 
 **A matter holds what it covers** (src/matters.stet). In a plan that's accepted, each family has one
 hold from each matter that covers it, and none from any other. That hold has the matter's name and
-release, and the earliest date of the `covers` lines that reach the family. This starts from those
-lines as they were read. The order of holds that are placed on one day is only tested.
+release, and the earliest date of the `covers` lines that reach the family. A line reaches a family
+only if the name is exactly the same, so `covers party Acme` misses `party acme`. The order of holds
+that are placed on one day is only tested.
 
 **A matter's findings are true** (src/preservation.stet):
 
-- Under a hold, each signed document has one finding, which is the one in the table above. So it's
-  called lost just if it has no copy, and its last was erased while the hold stood.
+- Under a hold, each signed document has one finding, the one in [the table of findings](#matters). So
+  it's called lost exactly when it has no copy, and its last was erased while the hold stood.
 - A document is called secured only under an acknowledged hold that stands, so by the rules above it
   keeps a copy until the matter is released.
-- Counting a family adds one to a matter's FAMILIES, and each signed document once to its other
-  columns, if the matter's hold is placed there, and otherwise adds nothing. Each finding that's
-  counted goes in its own column. That every family is counted once, and with the findings of the
-  right hold, is only tested.
-- A matter is called released just if it is, and never `secure` or `nothing held` while it counts an
-  unsecured or a lost document. The rest of its status is only tested.
-
-All of this stops before the words. Wording the findings, putting each in the right row, the LOCATION
-column and choosing the families for `--matter` are only tested.
+- A family adds to a matter's row only if the matter's hold on it has been placed. It then adds one to
+  FAMILIES, and each signed document once, in the column for its finding. That every family is added
+  once, and with the findings of the right hold, is only tested.
+- A matter is called released exactly when it is, and never `secure` or `nothing held` while it counts
+  an unsecured or a lost document. The rest of its status is only tested.
 
 **Checked as it runs:** that the network delivers only messages that were really sent, that the date
 never goes back, and that a hold is placed before it's released. A failure would stop the program.
@@ -245,12 +247,14 @@ That the command always ends, and never stops that way, is only tested.
 
 **Only tested,** besides those: reading the plan, working out its dates and refusing its mistakes;
 that the office sends and repeats each request on the right day; the network's rates and outages;
-the trace; and the command line. Random plans (src/samples.tests) go through the whole command, and
-a plain model (src/auditor.tests) uses the plan and the trace to check every row of the register,
-and that each request goes out when it's due and is repeated until it's answered. With
-`certify after`, it also checks the certificate's date and the order of its names. Random plans with
-matters (src/dockets.tests) have to give the same run as their holds typed out, and the model checks
-each matter's row, report and trace.
+wording the findings and putting each in the right row; the LOCATION column; choosing the families for
+`--matter`; the trace; and the command line.
+
+Random plans (src/samples.tests) go through the whole command, and a plain model (src/auditor.tests)
+uses the plan and the trace to check every row of the register, and that each request goes out when
+it's due and is repeated until it's answered. With `certify after`, it also checks the certificate's
+date and the order of its names. Random plans with matters (src/dockets.tests) have to give the same
+run as their holds typed out, and the model checks each matter's row, report and trace.
 
 test/growth.sh times a plan with 150,000 each of contracts, amendments, holds and outages, on a few
 dates, and one with 300,000 late holds on different dates. Until it hears of destruction, the office
