@@ -794,3 +794,39 @@ test "a second `certify after` exits with 1" with scenarios {
       == CommandResult { exit_code: 1, stderr: "holds: line 6: `certify after` is given twice\n" }
   })
 }
+
+test "a party that looks like an earlier one exits with 1, with or without a matter"
+    with scenarios {
+  by_case = """
+    until 2022-12-01
+    archive after 2 years
+    offsite after 5 years
+    contract a signed 2019-03-01 keep 3 years
+    party Acme
+    contract b signed 2019-03-01 keep 3 years
+    party acme
+    matter m placed 2020-01-01
+    covers party Acme
+    """
+  unseen = """
+    until 2022-12-01
+    archive after 2 years
+    offsite after 5 years
+    contract a signed 2019-03-01 keep 3 years
+    party M\u{fc}ller
+    contract b signed 2019-03-01 keep 3 years
+    party Mu\u{308}ller\u{a0}\u{200b}
+    """
+  ending = "on line 5, but is typed differently\n"
+  with_tool(() => {
+    expect run_command("", input: by_case) == CommandResult {
+      exit_code: 1,
+      stderr: "holds: line 7: the party `acme` looks like `Acme` {ending}",
+    }
+
+    expect run_command("", input: unseen) == CommandResult {
+      exit_code: 1,
+      stderr: "holds: line 7: the party `Mu\u{308}ller\u{a0}\u{200b}` looks like `M\u{fc}ller` {ending}",
+    }
+  })
+}
