@@ -5,6 +5,7 @@ import ./matters {
 }
 import ./network { Conditions, Days, Delay, Outage, Outages, Percent }
 import ./office { Schedule }
+import ./parties { appearance }
 import ./protocol { Day, Site, contract }
 
 pub data Document { name: Text, signed: Day, schedule: Schedule }
@@ -23,6 +24,17 @@ pub data Family {
 pub spec fn has_holds_in_order(family: Family) -> Bool {
   every later, hold in family.holds {
     every earlier in 0..later { family.holds[earlier].placed <= hold.placed }
+  }
+}
+
+// Rule 14. Parties that look the same are the same, in one family or in two.
+spec fn has_no_look_alikes(families: [Family]) -> Bool {
+  every family in families {
+    every party in family.parties {
+      every other in families {
+        every name in other.parties { name == party or appearance(name) != appearance(party) }
+      }
+    }
   }
 }
 
@@ -78,6 +90,8 @@ pub fn parse(contents: [u8]) -> Plan {
       has_holds_in_order(family) and is_held_as_covered(family, result.matters)
     }
   }
+
+  claim if succeeds { has_no_look_alikes(result.families) }
 
   text = contents.utf8() else fail Mistake { line: none, message: "the plan isn't UTF-8" }
   var draft = Draft {}

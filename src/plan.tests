@@ -206,6 +206,72 @@ test "a party is given once in each family" {
   expect mistake_below_acme("party p\n{acme.replace("acme", "birch")}party p") == "none"
 }
 
+// Each row has the ways to type one piece of a name. No row looks like another, or like a run of
+// them.
+const pieces: List<List<Text>> = [
+  ["u", "U"],
+  ["\u{fc}", "\u{dc}", "u\u{308}", "U\u{308}"],
+  ["\u{1ec7}", "\u{1ec6}", "e\u{323}\u{302}", "E\u{302}\u{323}", "\u{ea}\u{323}"],
+  ["ss", "SS", "ß", "ẞ"],
+  ["σ", "ς", "Σ"],
+  ["\u{1fb4}", "α\u{345}\u{301}", "\u{386}\u{399}"],
+  ["\u{d55c}", "\u{1112}\u{1161}\u{11ab}"],
+  ["k", "K", "\u{212a}"],
+  ["\u{43a}", "\u{41a}"],    // Cyrillic's k.
+  ["\u{ff4b}", "\u{ff2b}"],  // A full-width k.
+  ["i", "I"],
+  ["\u{131}"],  // An i with no dot.
+  ["&&"],
+  ["&\u{a0}&"],
+  ["&\u{3000}&"],
+]
+
+const invisibles = [
+  '\u{ad}', '\u{34f}', '\u{200b}', '\u{200d}', '\u{3164}', '\u{fe0f}', '\u{feff}', '\u{e0041}',
+]
+
+const margins: List<Text> = ["\u{a0}", "\u{1680}", "\u{202f}", "\u{2003}\u{3000}"]
+
+fn random_spelling(rows: [Int], edit rng: random.Rng) -> Text {
+  var visible = "", spelling = ""
+  for row in rows { visible.add(pieces[row][rng.below(pieces[row].size)]) }
+  if rng.below(4) == 0 { visible.insert(0, margins[rng.below(margins.size)]) }
+  if rng.below(4) == 0 { visible.add(margins[rng.below(margins.size)]) }
+  if rng.below(6) == 0 { spelling.push_char(invisibles[rng.below(invisibles.size)]) }
+  for c in visible.chars {
+    spelling.push_char(c)
+    if rng.below(6) == 0 { spelling.push_char(invisibles[rng.below(invisibles.size)]) }
+  }
+
+  spelling
+}
+
+test "a plan is refused just when it types one party's name in two ways" (seed: u32) {
+  var rng = random.new(seed)
+  for _ in 0..20 {
+    var text: Text = settings, earlier = List<(List<Int>, Text, Int)>(), expected = "none"
+    while expected == "none" and earlier.size < 12 {
+      var rows = List<Int>()
+      for _ in 0..rng.between(1, 2) { rows.push(rng.below(pieces.size)) }
+      name = random_spelling(rows, edit rng)
+      if earlier.is_empty() or earlier.any(each => each.1 == name) or rng.below(2) == 0 {
+        text.add(acme.replace("acme", "c{earlier.size}"))
+      }
+
+      text.add("party {name}\n")
+      line = text.lines().size
+      if earlier.first_where(each => each.0 == rows and each.1 != name) is some((_, twin, at)) {
+        expected =
+          "{line}: the party `{name}` looks like `{twin}` on line {at}, but is typed differently"
+      }
+
+      earlier.push((rows, name, line))
+    }
+
+    expect mistake_in(text) == expected
+  }
+}
+
 test "a matter ends the family above" {
   line = each("party p", "hold h placed 2020-01-01", "amendment a signed 2020-01-01 keep 1 day")
   expect mistake_in(settings + line) == "4: a contract has to come first"
