@@ -42,6 +42,7 @@ A hold *stands* from the day that it's placed until it's released, so not on its
     since the office first heard of destruction.
 13. A certificate names just the repositories that hadn't reported by its date. A report that comes
     later changes neither the date nor the names.
+14. No plan is accepted with two parties that are look-alikes.
 
 ## Other rules
 
@@ -106,8 +107,10 @@ A hold *stands* from the day that it's placed until it's released, so not on its
 - `--matter` knows every matter in the plan, so one that's yet to be placed has only its headings.
   A typed hold's name is unknown to it. A mistake in the plan is reported before an unknown name.
 - With `--matter`, the trace has all that happens to each family that it shows, other holds included.
-- Names are compared exactly, so two that differ only in case, or in how an accent is typed, are two
-  names.
+- Only `party` lines are checked for look-alikes. Two contracts, amendments, holds or matters may
+  have names that differ only in case, and a `covers party` with a look-alike reaches no family.
+- The message for a look-alike gives the first line that has the other spelling. A mark that changes
+  the direction of text is invisible too, but is refused in any name as a control character.
 - A hold may be placed, and is acknowledged, before its contract is signed.
 - A plan's lines end with LF or CR LF. Any other line break inside a line is refused, even in a
   comment, where it could hide a statement.

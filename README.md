@@ -61,6 +61,20 @@ begins with `#` starts a comment.
 | `certify after N days` | When the office [stops waiting](#certifying-without-the-last-reports) for reports of destruction. Never, by default. |
 | `outage REPOSITORY from DATE through DATE` | `working`, `archive` or `offsite` misses whatever arrives. |
 
+### Parties' names
+
+A party has to be typed the same way throughout the plan, or a family could escape a matter that
+covers it. So a `party` line is refused if its name is a *look-alike* of an earlier one's, in any
+family. Look-alikes differ, but only in any of these:
+
+- case, by Unicode's default rules, as with `Acme` and `acme`, or `Straße` and `STRASSE`
+- whether an accent is typed as one character or two
+- invisible characters (Unicode's default ignorable ones), anywhere
+- once those are set aside, spaces of any kind at either end, such as a pasted no-break space
+
+Names are otherwise compared exactly, so `Müller` and `Muller` are two parties. **Misspellings, and
+similar letters from other alphabets, aren't caught.**
+
 ## Matters
 
 A matter places one hold, with its own name, on each family that it covers, anywhere in the plan.
@@ -226,8 +240,12 @@ about is only tested.
 **A matter holds what it covers** (src/matters.stet). In a plan that's accepted, each family has one
 hold from each matter that covers it, and none from any other. That hold has the matter's name and
 release, and the earliest date of the `covers` lines that reach the family. A line reaches a family
-only if the name is exactly the same, so `covers party Acme` misses `party acme`. The order of holds
+only if the name is exactly the same, so `covers party Acme` misses `party Acne`. The order of holds
 that are placed on one day is only tested.
+
+**No party is typed in two ways** (src/plan.stet). In a plan that's accepted, two parties whose names
+have the same appearance have exactly the same name. Working out that appearance (src/parties.stet),
+so that just the [look-alikes](#parties-names) share one, is only tested. So is accepting other names.
 
 **A matter's findings are true** (src/preservation.stet):
 

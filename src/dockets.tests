@@ -15,7 +15,7 @@ pub data Docket { sample: Sample, parties: List<List<Text>>, lawsuits: List<Laws
 
 pub fn Docket.new(edit rng: random.Rng) -> Docket {
   sample = Sample(edit rng)
-  names: List<Text> = ["p", "P", "m0", sample.files[0].name()]
+  names: List<Text> = ["p", "ṕ", "m0", sample.files[0].name()]
   parties = sample.files.map(_ => names.filter(_ => rng.below(3) == 0))
   targets: List<(Text, Text)> = sample.files.map(file => ("contract", file.name()))
     + parties.flat_map(each => each.map(name => ("party", name)))

@@ -327,7 +327,7 @@ test "each matter that's placed so far has a row, in the plan's order" with scen
     contract birch signed 2016-07-01 keep 7 years
       party acme
     contract cedar signed 2016-07-01 keep 7 years
-      party Acme
+      party acme-east
     matter later placed 2024-01-02
       covers party acme
     matter old placed 2023-12-01
@@ -357,8 +357,12 @@ test "each matter that's placed so far has a row, in the plan's order" with scen
     old     1         0        0          0     1     0         nothing held
 
     """
+  stderr =
+    "holds: line 19: the party `Acme` looks like `acme` on line 12, but is typed differently\n"
   with_tool(() => {
     expect run_command("", input: input) == CommandResult { stdout }
+    expect run_command("", input: input.replace("acme-east", "Acme"))
+      == CommandResult { exit_code: 1, stderr }
   })
 }
 

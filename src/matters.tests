@@ -14,7 +14,7 @@ fn holds_with(above: Str, below: Str = "") -> List<Text> {
     contract birch signed 2015-03-01 keep 7 years
       party bank
     contract cedar signed 2015-03-01 keep 7 years
-      party Bank
+      party bänk
     {below}
     """)
   parsed.families.map(family => family.holds.map(describe).join(", "))

@@ -64,6 +64,9 @@ fn problem(message: Str) -> Problem { Problem { message } }
 // What has to be true of a line, but depends on lines that may come below it.
 type Check = has_covers(MatterId) | reaches_family(Target) | is_no_matter(hold: Text)
 
+// How a party's name was first typed, and where.
+data Spelling { name: Text, line: Int }
+
 // The plan so far.
 type Draft {
   line: Int = 0,  // The number of the line that's being read.
@@ -77,11 +80,16 @@ type Draft {
   certify_after: Days? = none,
   families: List<Family> = [],
   matters: List<Matter> = [],
-  is_in_matter: Bool = false,  // A matter has begun since the last contract.
-  given: Set<Text> = Set(),    // The settings and names that mustn't be given again.
+  is_in_matter: Bool = false,              // A matter has begun since the last contract.
+  given: Set<Text> = Set(),                // The settings and names that mustn't be given again.
+  spellings: Map<Text, Spelling> = Map(),  // By appearance.
 }
   claim every family in @families {
     every hold in family.holds { hold.matter is none }
+  }
+
+  claim every family in @families {
+    every party in family.parties { @spellings.get(appearance(party))?.name == party }
   }
 
 pub fn parse(contents: [u8]) -> Plan {
@@ -268,6 +276,13 @@ fn Draft.add_hold(edit self, name: Str, placed: Day, released: Day?) {
 
 fn Draft.add_party(edit self, name: Str) {
   @give_once("party {name} of {@latest_family_name()}")
+  first = @spellings.get_or_insert(appearance(name), Spelling { name, line: @line })
+  if first.name != name {
+    fail problem(
+      "the party `{name}` looks like `{first.name}` on line {first.line}, but is typed differently"
+    )
+  }
+
   @families[@families.size - 1].parties.push(name)
 }
 

@@ -272,6 +272,21 @@ test "a plan is refused just when it types one party's name in two ways" (seed: 
   }
 }
 
+test "names with nothing to see are look-alikes" {
+  expect mistake_below_acme("party \u{200b}\nparty \u{a0}")
+    == "6: the party `\u{a0}` looks like `\u{200b}` on line 5, but is typed differently"
+}
+
+test "a look-alike with a direction mark is refused for the mark" {
+  expect mistake_below_acme("party p\nparty p\u{200e}") == "6: the line has a control character"
+}
+
+test "only parties can be look-alikes" {
+  holds = "hold h placed 2020-01-01\nhold H placed 2020-01-01\n"
+  lines = acme.replace("acme", "Acme") + "party ACME\n" + holds + lee + lee.replace("lee", "Lee")
+  expect mistake_below_acme(lines) == "none"
+}
+
 test "a matter ends the family above" {
   line = each("party p", "hold h placed 2020-01-01", "amendment a signed 2020-01-01 keep 1 day")
   expect mistake_in(settings + line) == "4: a contract has to come first"
