@@ -259,6 +259,24 @@ fn Story.expect_request(self, to: [Text], what: Str, retry_after: Int, is_due: f
   }
 }
 
+fn Story.first_disposal_order(self) -> Day? {
+  sites.filter_map(site => @day_of("office sends {site} the disposal order")).min()
+}
+
+// The days since the first disposal order on which a hold stood with no acknowledgment.
+fn Story.racing_days(self) -> Set<Day> {
+  var days = Set<Day>()
+  first_order = @first_disposal_order() else return days
+  for dispute in @file.disputes {
+    answer = @acknowledged(dispute)
+    for day in first_order..=@until {
+      if dispute.stands_on(day) and not is_by(answer, day) { days.add(day) }
+    }
+  }
+
+  days
+}
+
 // Reviewers and the office do each thing on the day that they should.
 pub fn Story.expect_punctuality(self, sample: Sample) {
   emptied = sites.map(site => @day_of("office gets {destroyed_at(site)}"))
@@ -273,18 +291,21 @@ pub fn Story.expect_punctuality(self, sample: Sample) {
     })
   }
 
+  racing_days = @racing_days()
   for paper in @file.papers {
+    waiting_days = if paper.name == @file.name() { Set<Day>() } else { racing_days }
     order = "the order to move {paper.name}"
     archived = @day_of("office gets word that {paper.name} has left working")
     offsite = @day_of("office gets word that {paper.name} has left archive")
     @expect_request(["working"], order, sample.retry_after, day => {
-      paper.signed + sample.archive_after <= day and not (is_by(archived, day) or is_by(news, day))
+      paper.signed + sample.archive_after <= day
+        and not (is_by(archived, day) or is_by(news, day) or waiting_days.has(day))
     })
 
     @expect_request(["archive"], order, sample.retry_after, day => {
       paper.signed + sample.offsite_after <= day
         and is_by(archived, day)
-        and not (is_by(offsite, day) or is_by(news, day))
+        and not (is_by(offsite, day) or is_by(news, day) or waiting_days.has(day))
     })
   }
 
@@ -347,7 +368,7 @@ pub fn Story.expect_finished(self) {
   }
 
   // A hold can only lose to an order that was written before it was placed.
-  first_order = sites.filter_map(site => @day_of("office sends {site} the disposal order")).min()
+  first_order = @first_disposal_order()
   for dispute in @file.disputes {
     if @acknowledged(dispute) is none {
       expect not is_held and is_by(first_order, dispute.placed - 1)

@@ -134,6 +134,16 @@ spec fn is_ordered(cluster: Cluster, number: HoldNumber) -> Bool {
     or cluster.sent.has(:request(:offsite, :dispose(number)))
 }
 
+pub spec fn orders_amendment_moved(message: Message) -> Bool {
+  message is :request(_, :move(document)) and document != contract
+}
+
+// A disposal order has been sent, however long ago, and a hold stands with no answer at the office.
+pub spec fn has_open_race(cluster: Cluster) -> Bool {
+  (any number: HoldNumber { is_ordered(cluster, number) })
+    and any hold in cluster.office.holds { hold.answer == :unanswered and not hold.is_released }
+}
+
 pub spec fn has_begun_destruction(cluster: Cluster) -> Bool {
   has_tombstone(cluster, :working)
     or has_tombstone(cluster, :archive)
@@ -342,6 +352,20 @@ pub fn Cluster.send_requests(edit self) -> List<Message> {
   // Rule 8. While any hold stands, nothing that's sent orders destruction.
   claim if has_standing_hold(@office) {
     every message in result { not orders_destruction(message) }
+  }
+
+  // Rule 15. While a hold may yet lose to a disposal order, no amendment is ordered moved.
+  claim if has_open_race(old self) {
+    every message in result { not orders_amendment_moved(message) }
+  }
+
+  // Until the office hears of destruction, every other move that's due is ordered.
+  claim every document, site in @office.locations {
+    if @office.schedules[document].is_due_to_leave(site, @today)
+        and @office.emptied.size == 0
+        and (document == contract or not has_open_race(old self)) {
+      result.has(:request(site, :move(document)))
+    }
   }
 
   claim if @office.certified_on is not none { result.size == 0 }

@@ -1,6 +1,6 @@
 // Takes one family through the calendar, skipping the days on which nothing happens.
 import random
-import ./cluster { Cluster, is_intact, orders_destruction }
+import ./cluster { Cluster, has_open_race, is_intact, orders_amendment_moved, orders_destruction }
 import ./network { Conditions, Network }
 import ./plan { Family, Plan, PlannedHold, has_holds_in_order }
 import ./protocol { Day, HoldNumber, Message, Site }
@@ -203,6 +203,11 @@ fn Simulation.post_requests<E>(edit self, observe: fn(Event) fails E) {
   // Rule 8, in the plan's terms, for first orders and repeated ones alike.
   claim before Network.post(_, message, day) {
     day == old @cluster.today and not (orders_destruction(message) and is_held_on(old @family, day))
+  }
+
+  // Rule 15, likewise for first orders and repeated ones.
+  claim before Network.post(_, message, _) {
+    not (orders_amendment_moved(message) and has_open_race(old @cluster))
   }
 
   today = @cluster.today
