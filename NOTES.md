@@ -43,6 +43,8 @@ A hold *stands* from the day that it's placed until it's released, so not on its
 13. A certificate names just the repositories that hadn't reported by its date. A report that comes
     later changes neither the date nor the names.
 14. No plan is accepted with two parties that are look-alikes.
+15. Once a disposal order has been sent, the office orders no amendment of that family moved while my
+    hold stands unanswered.
 
 ## Other rules
 
@@ -56,7 +58,8 @@ A hold *stands* from the day that it's placed until it's released, so not on its
 - A reviewer may give a hold a release date. Without one it lasts forever.
 - A document starts in the working repository, and always passes through the archive, even if it's
   already old enough to go offsite.
-- A hold doesn't stop a move.
+- A hold stops a move only under rule 15. Any disposal order counts there, even one that was lost, or
+  that an earlier hold outranked. A move that's stopped partway is still shown as moving.
 - The whole family is known from the start, so an amendment that's yet to be signed already keeps it.
 - A period that would end on a day that its month lacks ends on that month's last day.
 - On one day, holds are placed first, then released, and only then may the office order a disposal

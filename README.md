@@ -139,6 +139,10 @@ There are four nodes: a records office (src/office.stet) and three repositories
   acknowledges a hold or begins a disposal, and the holds it has acknowledged travel with the contract.
 - **Racing.** The office orders a disposal when every retention period has ended and every hold is
   answered and released. It can't recall the order, but a later hold that gets there first outranks it.
+- **Pausing.** Once the office has ever sent a family's disposal order, it neither sends nor repeats an
+  order to move an amendment while a hold stands that it has no answer to. On the first day that no
+  such hold stands, it orders the moves that are due, unless it has heard of destruction. The
+  contract's own moves go on, since a hold can't be answered while it's between repositories.
 - **Destroying.** A repository erases its copies of the family and keeps a tombstone, which refuses
   any transfer. The office has the others do the same, and certifies when all three have reported,
   or when it [stops waiting](#certifying-without-the-last-reports).
@@ -200,6 +204,9 @@ end before anything is put into words.
   It never takes back an answer or a certificate.
 - A hold can only lose to a disposal that was ordered before it was placed.
 - While any hold stands, however late, the office writes no disposal order and no order to purge.
+- Once it has written a disposal order, it writes no order to move an amendment while a hold stands
+  unanswered. Until it hears of destruction, its requests include every other move that's due. A move
+  that was ordered before the hold can still take an amendment to its destruction.
 - Once destruction has begun, its date never changes and no more holds are acknowledged.
 - The start of destruction and each erasure of a stored copy are dated on the day that they
   happened, and an acknowledgment or a certificate on the day that the office recorded it.
@@ -221,6 +228,8 @@ about is only tested.
   stands in the plan, or any of its retention periods is still running.
 - The office neither sends nor repeats an order to destroy a family on a day when one of the plan's
   holds on it stands.
+- After a disposal order, it neither sends nor repeats an order to move an amendment on a day when one
+  of those holds stands unanswered. That the moves resume on the first day they may is only tested.
 
 **The register's findings are true** (src/findings.stet):
 

@@ -1,7 +1,7 @@
 // The office and the three repositories together, for one family. The network is left outside: any
 // message that has ever been sent may be delivered at any time, any number of times, or never.
 import ./network { Days }
-import ./office { Office, Schedule, has_standing_hold, has_waited, is_ruled_out }
+import ./office { Office, Schedule, has_only_sent, has_standing_hold, has_waited, is_ruled_out }
 import ./protocol { Day, DocumentId, HoldNumber, Message, Site, contract }
 import ./repository { Repository, Response, Stage }
 
@@ -21,6 +21,9 @@ pub type Cluster {
   claim every message in @sent { is_in_range(self, message) }
   claim every message in @sent { follows_an_order(self, message) }
   claim every document in 0..@office.schedules.size { is_where_ordered(self, document) }
+
+  // The office remembers a disposal order for good, since it can't be recalled.
+  claim @office.has_ordered_disposal == any number: HoldNumber { is_ordered(self, number) }
 
   // A certificate or an answer is never taken back, and no retention period changes.
   claim every method {
@@ -346,7 +349,7 @@ pub fn Cluster.stop_waiting(edit self) {
 
 // Has the office write its outstanding requests, and returns them for the network to carry.
 pub fn Cluster.send_requests(edit self) -> List<Message> {
-  claim @today == old @today and @office == old @office
+  claim @today == old @today and has_only_sent(old @office, @office)
   claim never panics
 
   // Rule 8. While any hold stands, nothing that's sent orders destruction.
@@ -371,6 +374,7 @@ pub fn Cluster.send_requests(edit self) -> List<Message> {
   claim if @office.certified_on is not none { result.size == 0 }
 
   requests = @office.requests(@today)
+  @office.record_sending(requests)
   @sent.extend(requests)
   requests
 }

@@ -230,3 +230,14 @@ test "a race is won by whichever reaches the contract first" {
   cluster.settle()
   expect cluster.office.certified_on == 4 and cluster.has_no_copy()
 }
+
+test "five rounds are enough for an amendment that waits for a hold, which waits for two moves" {
+  var cluster = Cluster(two_documents, last_date)
+  _ = cluster.send_requests()
+  _ = cluster.deliver(:request(:working, :move(0)))
+  _ = cluster.place_hold()
+  expect cluster.send_requests() == [:request(:working, :hold(1)), :request(:working, :move(0))]
+
+  healing.heal(edit cluster, [])
+  expect cluster.copies(0) == [:offsite] and cluster.copies(1) == [:offsite]
+}

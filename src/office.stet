@@ -19,10 +19,11 @@ pub data Hold { answer: Answer, is_released: Bool = false }
 
 pub type Office {
   pub readonly schedules: List<Schedule>,
-  pub readonly certify_after: Days?,  // How long it waits for the last reports, if not forever.
-  pub readonly locations: List<Site>,  // Where each document's last finished move took it.
+  pub readonly certify_after: Days?,    // How long it waits for the last reports, if not forever.
+  pub readonly locations: List<Site>,   // Where each document's last finished move took it.
   pub readonly holds: List<Hold> = [],  // Hold number n is at index n - 1.
-  pub readonly emptied: List<Site> = [],  // The repositories that have reported destruction.
+  pub readonly has_ordered_disposal: Bool = false,
+  pub readonly emptied: List<Site> = [],     // The repositories that have reported destruction.
   pub readonly first_heard_on: Day? = none,  // When the first of those reports came.
   pub readonly certified_on: Day? = none,
   pub readonly certified_without: List<Site> = [],  // The reports that the certificate lacks.
@@ -68,6 +69,11 @@ fn Office.may_dispose(self, today: Day) -> Bool {
     and @holds.all(hold => hold.is_released and hold.answer != :unanswered)
 }
 
+spec fn is_racing(office: Office) -> Bool {
+  office.has_ordered_disposal
+    and any hold in office.holds { hold.answer == :unanswered and not hold.is_released }
+}
+
 pub spec fn is_called_for(office: Office, message: Message, today: Day) -> Bool {
   :request(site, request) = message else return false
   if office.emptied.size > 0 {
@@ -81,6 +87,7 @@ pub spec fn is_called_for(office: Office, message: Message, today: Day) -> Bool 
     :move(document) => office.locations.get(document) == site
       and office.schedules.get(document) is some(schedule)
       and schedule.is_due_to_leave(site, today)
+      and (document == contract or not is_racing(office))
     :hold(number) => office.locations.get(contract) == site
       and office.holds.get(number - 1)?.answer is some(:unanswered)
     :dispose(number) => office.locations.get(contract) == site
@@ -124,14 +131,20 @@ pub fn Office.requests(self, today: Day) -> List<Message> {
     }
   }
 
+  // While a hold may yet lose to a disposal order, a move could carry an amendment to its
+  // destruction. The contract can't wait, since it has to arrive before a hold is answered.
+  amendments_wait = @has_ordered_disposal
+    and @holds.any(hold => hold.answer == :unanswered and not hold.is_released)
   for document, site in @locations {
     invariant asks_for_holds(self, requests)
     invariant every earlier in 0..document {
-      if @schedules[earlier].is_due_to_leave(@locations[earlier], today) {
+      if @schedules[earlier].is_due_to_leave(@locations[earlier], today)
+          and (earlier == contract or not amendments_wait) {
         requests.has(:request(@locations[earlier], :move(earlier)))
       }
     }
 
+    if amendments_wait and document != contract { continue }
     if @schedules[document].is_due_to_leave(site, today) {
       requests.push(:request(site, :move(document)))
     }
@@ -142,6 +155,15 @@ pub fn Office.requests(self, today: Day) -> List<Message> {
   }
 
   requests
+}
+
+pub fn Office.record_sending(edit self, requests: [Message]) {
+  if requests.any(each => each is :request(_, :dispose(_))) { @has_ordered_disposal = true }
+}
+
+// Sending changes nothing at the office but its memory of a disposal order.
+pub spec fn has_only_sent(before: Office, after: Office) -> Bool {
+  after == before or after == Office { ..before, has_ordered_disposal: true }
 }
 
 pub fn Office.receive(edit self, from: Site, report: Report, today: Day) {

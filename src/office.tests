@@ -110,3 +110,21 @@ test "the office can't do without a report from where it has ordered a document 
   office.stop_waiting(sent, 20)
   expect office.certified_on == 20 and office.certified_without == [:offsite]
 }
+
+test "after any disposal order, amendments wait until each hold that stands is answered" {
+  moving = Schedule { archive_on: 10, offsite_on: 20, keep_through: 5 }
+  var office = Office([kept_through(5), moving])
+  order: Message = :request(:working, :move(1))
+  office.record_sending(office.requests(6))
+  office.receive(:working, :held(office.place_hold(7)), 8)
+  expect office.requests(10) == [order]
+
+  // That disposal order has lost to the first hold, but still counts.
+  second = office.place_hold(11)
+  third = office.place_hold(11)
+  office.receive(:working, :held(third), 12)
+  expect office.requests(12) == [:request(:working, :hold(second))]
+
+  office.release_hold(second)
+  expect office.requests(13) == [:request(:working, :hold(second)), order]
+}

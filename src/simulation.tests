@@ -89,6 +89,35 @@ test purge_days {
   "hold h placed 2021-01-11 released 2021-01-11" => ["01-04", "01-11", "01-18"]
 }
 
+// The days on which the office orders the amendment moved. The disposal order goes out on 01-02,
+// and the archive misses everything.
+fn move_days(hold: Str) -> List<Text> {
+  parsed = plan.parse("""
+    until 2021-01-20
+    archive after 1 year
+    offsite after 20 years
+    outage archive from 2021-01-01 through 2021-12-31
+    contract acme signed 2010-01-01 keep through 2021-01-01
+    amendment price signed 2020-01-04 keep 1 day
+    {hold}
+    """)
+  var days = List<Text>()
+  _ = run(parsed, parsed.families[0], random.new(1), (today, event) => {
+    if event is :posted(none, :request(_, :move(1)), _) { days.push(dates.format(today)[5..]) }
+  })
+
+  days
+}
+
+test move_days {
+  ""                         => ["01-04", "01-11", "01-18"]
+  "hold h placed 2021-01-02" => ["01-04", "01-11", "01-18"]
+  "hold h placed 2021-01-04" => []
+  "hold h placed 2021-01-11" => ["01-04"]
+  "hold h placed 2021-01-05 released 2021-01-06" => ["01-04", "01-06", "01-13", "01-20"]
+  "hold h placed 2021-01-11 released 2021-01-11" => ["01-04", "01-11", "01-18"]
+}
+
 test "one hold can hand over to another on the same day, whatever is lost" (seed: u16) {
   cluster = run_until(
     "2040-12-31",

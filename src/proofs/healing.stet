@@ -107,13 +107,20 @@ spec fn has_done_requests(before: Cluster, after: Cluster) -> Bool {
   }
 }
 
-// At worst, two rounds go on moves, one on holds, one on the disposal order and one on purges.
+// Each round takes the document one repository further, so after two it's at rest.
+spec fn has_had_moves(cluster: Cluster, document: Int, rounds: Int) -> Bool {
+  site = cluster.office.locations.get(document) else return false
+  is_at_rest(cluster, document) or (rounds < 2 and rounds <= position(site))
+}
+
+// At worst, two rounds go on the contract's moves and one on holds. The last two go on the moves of
+// amendments that waited for those holds, or on the disposal order and the purges.
 spec fn has_had_rounds(cluster: Cluster, rounds: Int) -> Bool {
   office = cluster.office
-  (rounds < 1 or every document, site in office.locations {
-    site != :working or is_at_rest(cluster, document)
-  })
-    and (rounds < 2 or every document in 0..office.locations.size { is_at_rest(cluster, document) })
+  has_had_moves(cluster, contract, rounds)
+    and (every document in 0..office.locations.size {
+      has_had_moves(cluster, document, rounds - 3)
+    })
     and (rounds < 3 or every hold in office.holds { hold.answer != :unanswered })
     and (rounds < 4 or is_kept(cluster) or office.emptied.size > 0)
     and (rounds < 5 or is_kept(cluster) or is_stopped(cluster) or office.certified_on is not none)
@@ -136,7 +143,9 @@ proof fn each_round_gets_further(before: Cluster, after: Cluster, round: Int) {
 
   office = before.office
   prove every document, site in office.locations {
-    is_at_rest(before, document) or is_done(after, :request(site, :move(document)))
+    if document == contract or round >= 3 {
+      is_at_rest(before, document) or is_done(after, :request(site, :move(document)))
+    }
   }
 
   prove every document in 0..office.locations.size {
