@@ -975,3 +975,60 @@ test "the contract goes on moving, so that the hold can be answered" with scenar
     expect run_command("", input: input) == CommandResult { stdout }
   })
 }
+
+test "a name that a `#` would cut short exits with 1" with scenarios {
+  input = """
+    until 2022-12-01
+    archive after 2 years
+    offsite after 5 years
+    contract a signed 2019-03-01 keep 3 years
+    party Store #12
+    contract b signed 2019-03-01 keep 3 years
+    party Store #13
+    matter m placed 2020-01-01
+    covers party Store #12
+    """
+  stderr = "holds: line 5: a name is one word, and a comment after it begins with `#` and a space\n"
+  with_tool(() => {
+    expect run_command("", input: input) == CommandResult { exit_code: 1, stderr }
+  })
+}
+
+test "names that differ by an accent or after a `#` are two parties" with scenarios {
+  input = """
+    until 2022-12-01
+    archive after 2 years
+    offsite after 5 years
+    contract a signed 2019-03-01 keep 3 years
+    party Müller # the supplier
+    contract b signed 2019-03-01 keep 3 years
+    party Muller
+    contract c signed 2019-03-01 keep 3 years
+    party Store#12
+    contract d signed 2019-03-01 keep 3 years
+    party Store#13
+    matter m placed 2020-01-01 #urgent
+    covers party Müller
+    covers party Store#12 # not #13
+    """
+  stdout = """
+    Register on 2022-12-01
+
+    DOCUMENT  LOCATION  STATUS
+    a         archive   kept for hold m
+    b         none      destroyed, certified on 2022-03-06
+    c         archive   kept for hold m
+    d         none      destroyed, certified on 2022-03-06
+
+    HOLD  FAMILY  PLACED      OUTCOME
+    m     a       2020-01-01  acknowledged on 2020-01-03
+    m     c       2020-01-01  acknowledged on 2020-01-03
+
+    MATTER  FAMILIES  SECURED  UNSECURED  LOST  GONE  RELEASED  STATUS
+    m       2         2        0          0     0     0         secure
+
+    """
+  with_tool(() => {
+    expect run_command("", input: input) == CommandResult { stdout }
+  })
+}
