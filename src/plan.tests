@@ -1,4 +1,5 @@
 import random
+import ./dockets { Docket }
 import ./samples { Sample }
 
 const settings = "until 2030-01-01\narchive after 18 months\noffsite after 5 years\n"
@@ -72,9 +73,34 @@ test "however a line ends, a plan is either read in full or refused" (seed: u32)
   expect parsed == parse(plain)
 }
 
+test "a word with a `#` is refused if it could be part of a name, and is otherwise a comment" (
+  seed: u32,
+) {
+  var rng = random.new(seed)
+  plain = Docket(edit rng).plan(samples.first_day)
+  expected = parse(plain)
+  marks: List<Text> = ["#", "#", "#12", "##", "#é", "#\u{a0}x"]
+  rests: List<Text> = ["", " ", "\tx", " #13", " # x", " from 2020-01-01"]
+  for index, line in plain.lines() {
+    gap = if rng.below(2) == 0 { " " } else { "\t " }
+    mark = marks[rng.below(marks.size)]
+    var lines: List<Text> = plain.lines().map(each => "{each}")
+    lines[index].add("{gap}{mark}{rests[rng.below(rests.size)]}")
+    text = lines.join("\n")
+    ends_in_name =
+      line.starts_with("party") or (line.starts_with("covers") and not line.contains(" from "))
+    if ends_in_name and mark != "#" {
+      expect mistake_in(text).starts_with("{index + 1}: a name is one word")
+    } else {
+      expect parse(text) == expected
+    }
+  }
+}
+
 test mistake_in {
   ""                     => "0: the plan needs `until DATE`"
   "until 2030-02-30"     => "1: `2030-02-30` isn't a date such as 2027-01-31"
+  "party #12"            => "1: expected `party NAME`"
   "until"                => "1: expected `until DATE`"
   "\nshred it"           => "2: a line can't begin with `shred`"
   "archive after -1 day" => "1: `-1 day` isn't a period such as 7 years"
