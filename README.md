@@ -40,7 +40,8 @@ result, and exits with 0.
 
 A plan has one statement on each line, as in [the example](examples/department.plan). A NAME is one
 word, a DATE looks like `2027-01-31`, and a PERIOD is `7 years`, `18 months` or `30 days`. A word that
-begins with `#` starts a comment.
+begins with `#` starts a comment. Right after the name on a `party` or `covers` line, that word has to
+be just `#`, so `party Store #12` is refused. `Store#12` is a name.
 
 | Line | Meaning |
 |-|-|

@@ -134,7 +134,16 @@ fn Draft.read_line(edit self, line: Str) {
   }
 
   var words = line.words().list()
-  if words.find_where(word => word.starts_with("#")) is some(comment) { words.truncate(comment) }
+  if words.find_where(word => word.starts_with("#")) is some(comment) {
+    // The `#12` of `party Store #12` is likelier to be part of the name than a comment.
+    ends_in_name = words[..comment] is ["party", _] | ["covers", "contract" | "party", _]
+    if ends_in_name and words[comment] != "#" {
+      fail problem("a name is one word, and a comment after it begins with `#` and a space")
+    }
+
+    words.truncate(comment)
+  }
+
   if words.any(word => word.chars.any(c => c.is_unsafe_to_print())) {
     fail problem("the line has a control character")
   }
