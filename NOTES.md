@@ -2,19 +2,7 @@
 
 ## Open questions
 
-**Should `certify after` close a disposal while a silent repository may still have a copy?** The
-ticket "Stop waiting for the last reports" has the office certify when the wait ends, whoever is
-silent, and then send nothing more. If working is down with an amendment in it, that would call the
-amendment destroyed and leave it there for good, even one that a late hold is keeping. SPEC.md and
-rule 3 forbid that, and the ticket doesn't withdraw them, so they win: such a disposal stays open past
-the wait, until the office can rule out a copy.
-
-The office has only its own orders and the reports to go by. So it also waits for a repository that
-may have a copy and in fact has none, as when it has purged and its report is late or lost, or it
-missed the transfer. To the office, those look just like a purge that never arrived.
-
-If the auditors need these closed on time too, we suggest a status that doesn't say "destroyed" or
-"certified", with the orders to purge going on.
+None.
 
 ## Rules that must always hold
 

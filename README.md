@@ -178,7 +178,14 @@ for that family. A later report changes neither the date nor the names.
 says that every copy is gone. A repository may have one if the office last heard that a document was
 there, or has ordered one moved there and hasn't heard that it left. The orders to purge and the
 statuses then go on as usual, and the office certifies on the first day that no such repository is
-silent. NOTES.md has a question for the owner about this.
+silent. The office goes by what it has ordered and heard, so it may wait for a repository that in fact
+has no copy.
+
+## Limits
+
+- While a contract is in, or is moving to, a repository that's down, no hold on it is acknowledged and
+  its disposal can't begin, even with `certify after`.
+- Memory grows with the register. 10,000 documents under 1,000 matters took 1 GB to print 109 MB.
 
 ## What's proved, and what's tested
 
@@ -294,4 +301,5 @@ amendments whose certificate is overdue for a thousand years, and the longest wa
 
 test/matters.sh times 100,000 families under 1,000 matters of 100 families each, and a plan with
 100,000 each of parties, matters and repeated `covers` lines. The register works out every finding of
-every matter, so one family of 100,000 documents under 1,000 matters takes seconds too.
+every matter, so one family of 100,000 documents under 1,000 matters takes seconds too, and 10 GB of
+[memory](#limits).
