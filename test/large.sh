@@ -49,3 +49,15 @@ retry after 1 day
 contract c signed 0000-01-01 keep 0 days
 PLAN
 grep -q '^c  *working  *awaiting the disposal order$' register
+
+# 100,000 amendments wait out a year's outage under a hold that races the disposal order.
+awk 'BEGIN {
+  print "until 2013-12-31\narchive after 1 year\noffsite after 20 years"
+  print "outage archive from 2013-01-01 through 2013-12-31"
+  print "contract c signed 2010-01-01 keep 3 years\nhold h placed 2013-01-03"
+  for (i = 0; i < 100000; i++) print "amendment a" i " signed 2012-02-01 keep 0 days"
+}' > plan
+timeout 30 "$PROGRAM" plan > register
+[ "$(grep -c ' working  *kept for hold h (not yet acknowledged)$' register)" = 100000 ]
+timeout 30 "$PROGRAM" plan --until 2014-02-01 > register
+[ "$(grep -c ' archive  *kept for hold h$' register)" = 100001 ]
