@@ -303,3 +303,6 @@ test/matters.sh times 100,000 families under 1,000 matters of 100 families each,
 100,000 each of parties, matters and repeated `covers` lines. The register works out every finding of
 every matter, so one family of 100,000 documents under 1,000 matters takes seconds too, and 10 GB of
 [memory](#limits).
+
+test/parties.sh times finding a look-alike among 500,000 parties, and between two names with a million
+accents each.
