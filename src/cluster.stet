@@ -35,7 +35,7 @@ pub type Cluster {
       }
   }
 
-  // Rule 13. A certificate names just the repositories that hadn't reported, and the names stay.
+  // Rule 12. A certificate names just the repositories that hadn't reported, and the names stay.
   claim every method {
     if @office.certified_on == old @office.certified_on {
       @office.certified_without == old @office.certified_without
@@ -357,7 +357,7 @@ pub fn Cluster.send_requests(edit self) -> List<Message> {
     every message in result { not orders_destruction(message) }
   }
 
-  // Rule 15. While a hold may yet lose to a disposal order, no amendment is ordered moved.
+  // Rule 14. While a hold may yet lose to a disposal order, no amendment is ordered moved.
   claim if has_open_race(old self) {
     every message in result { not orders_amendment_moved(message) }
   }

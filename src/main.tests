@@ -555,7 +555,7 @@ test "a certificate that lacks reports leaves what's said of a matter true" (see
   with_tool(() => audit_matters(docket, samples.first_day + 25 + rng.below(40), seed))
 }
 
-// Rule 10, from nothing but what's printed.
+// Rule 1, from nothing but what's printed.
 test "a document that's called secured is still there on any later day until the release" (
   seed: u32,
 ) with scenarios {

@@ -32,7 +32,7 @@ pub type Office {
   claim @standing == @holds.count(hold => not hold.is_released)
   claim (@first_heard_on is none) == (@emptied.size == 0)
 
-  // Rule 12. No certificate lacks a report unless the whole wait has passed.
+  // Rule 11. No certificate lacks a report unless the whole wait has passed.
   claim if @certified_without.size > 0 { @certified_on is some(day) and has_waited(self, day) }
 
 pub spec fn has_waited(office: Office, today: Day) -> Bool {

@@ -27,7 +27,7 @@ pub spec fn has_holds_in_order(family: Family) -> Bool {
   }
 }
 
-// Rule 14. Parties that look the same are the same, in one family or in two.
+// Rule 13. Parties that look the same are the same, in one family or in two.
 spec fn has_no_look_alikes(families: [Family]) -> Bool {
   every family in families {
     every party in family.parties {

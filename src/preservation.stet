@@ -125,7 +125,7 @@ fn Tally.add(edit self, found: [Finding?]) {
 pub fn count_family(edit tallies: [Tally], family: Family, cluster: Cluster) {
   proved require follows_plan(cluster, family)
 
-  // Rule 11. Each of a matter's holds so far adds the family, and each signed document once.
+  // Rule 10. Each of a matter's holds so far adds the family, and each signed document once.
   claim tallies.size == (old tallies).size and every id, tally in tallies {
     holds = family.holds.count(hold => hold.matter == id and hold.placed <= cluster.today)
     signed = family.documents.count(document => document.signed <= cluster.today)

@@ -205,7 +205,7 @@ fn Simulation.post_requests<E>(edit self, observe: fn(Event) fails E) {
     day == old @cluster.today and not (orders_destruction(message) and is_held_on(old @family, day))
   }
 
-  // Rule 15, likewise for first orders and repeated ones.
+  // Rule 14, likewise for first orders and repeated ones.
   claim before Network.post(_, message, _) {
     not (orders_amendment_moved(message) and has_open_race(old @cluster))
   }
