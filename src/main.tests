@@ -10,18 +10,40 @@ const example_register: Str = embed "../examples/department.register"
 const matter_example: Str = embed "../examples/matters.plan"
 const matter_example_register: Str = embed "../examples/matters.register"
 
-fn with_tool(scene: fn()) {
+with scenarios
+
+// `stet test --thorough` only damages the input of a test's first scene. So a test that runs
+// several commands runs them all in one call of this, and doesn't use the two helpers below.
+pub fn with_tool(scene: fn()) {
   scenarios.run(main, autostart: false, files: [("plan", example)], scene)
 }
 
-test "the example gives its register, from a file or from standard input" with scenarios {
+pub fn expect_output(arguments: Str, input: Str, stdout: Str) {
+  with_tool(() => {
+    expect run_command(arguments, input: input) == CommandResult { stdout }
+  })
+}
+
+pub fn expect_mistake(input: Str, message: Str) {
+  stderr = "holds: {message}\n"
+  with_tool(() => {
+    expect run_command("", input: input) == CommandResult { exit_code: 1, stderr }
+  })
+}
+
+// The first three lines of most plans in these tests.
+pub fn settings(until: Str) -> Text {
+  "until {until}\narchive after 2 years\noffsite after 5 years\n"
+}
+
+test "the example gives its register, from a file or from standard input" {
   with_tool(() => {
     expect run_command("plan") == CommandResult { stdout: example_register }
     expect run_command("", input: example) == CommandResult { stdout: example_register }
   })
 }
 
-test "another seed gives another run, and gives it every time" with scenarios {
+test "another seed gives another run, and gives it every time" {
   with_tool(() => {
     other = run_command("plan --seed 2")
     expect other.exit_code == 0 and other.stdout != example_register
@@ -29,7 +51,7 @@ test "another seed gives another run, and gives it every time" with scenarios {
   })
 }
 
-test "an earlier date shows the same run partway through" with scenarios {
+test "an earlier date shows the same run partway through" {
   with_tool(() => {
     register = run_command("plan --until 2021-06-01").stdout
     expect register.starts_with("Register on 2021-06-01\n")
@@ -37,14 +59,11 @@ test "an earlier date shows the same run partway through" with scenarios {
   })
 }
 
-test "a plan with no contracts has an empty register" with scenarios {
-  with_tool(() => {
-    expect run_command("", input: "until 2027-01-07").stdout
-      == "Register on 2027-01-07\n\nDOCUMENT  LOCATION  STATUS\n"
-  })
+test "a plan with no contracts has an empty register" {
+  expect_output("", "until 2027-01-07", "Register on 2027-01-07\n\nDOCUMENT  LOCATION  STATUS\n")
 }
 
-test "a mistake in the plan exits with 1, and a bad command line with 2" with scenarios {
+test "a mistake in the plan exits with 1, and a bad command line with 2" {
   with_tool(() => {
     expect run_command("", input: "\nuntil")
       == CommandResult { exit_code: 1, stderr: "holds: line 2: expected `until DATE`\n" }
@@ -57,30 +76,28 @@ test "a mistake in the plan exits with 1, and a bad command line with 2" with sc
   })
 }
 
-test "a plan that sends a document offsite before the archive exits with 1" with scenarios {
-  by_years = """
+test "a plan that sends a document offsite years before the archive exits with 1" {
+  input = """
     until 2024-01-01
     archive after 5 years
     offsite after 2 years
     contract acme signed 2015-03-01 keep 7 years
     """
-  by_a_day = """
+  expect_mistake(input, "line 4: `acme` would be due offsite before it's due in the archive")
+}
+
+test "a plan that sends an amendment offsite a day before the archive exits with 1" {
+  input = """
     until 2024-01-01
     archive after 1 month
     offsite after 30 days
     contract acme signed 2021-04-01 keep 7 years
     amendment acme-prices signed 2021-05-01 keep 7 years
     """
-  too_soon = "would be due offsite before it's due in the archive"
-  with_tool(() => {
-    expect run_command("", input: by_years)
-      == CommandResult { exit_code: 1, stderr: "holds: line 4: `acme` {too_soon}\n" }
-    expect run_command("", input: by_a_day)
-      == CommandResult { exit_code: 1, stderr: "holds: line 5: `acme-prices` {too_soon}\n" }
-  })
+  expect_mistake(input, "line 5: `acme-prices` would be due offsite before it's due in the archive")
 }
 
-test "a trace doesn't change the register" with scenarios {
+test "a trace doesn't change the register" {
   with_tool(() => {
     output = run_command("plan --trace").stdout
     expect output.ends_with("\n\n" + example_register)
@@ -89,7 +106,7 @@ test "a trace doesn't change the register" with scenarios {
   })
 }
 
-test "a trace tells how an order and a hold chased a moving contract" with scenarios {
+test "a trace tells how an order and a hold chased a moving contract" {
   input = """
     until 2030-01-01
     archive after 1 day
@@ -122,7 +139,7 @@ test "a trace tells how an order and a hold chased a moving contract" with scena
   })
 }
 
-test "a trace says why an order was refused, and when a hold overtook the contract" with scenarios {
+test "a trace says why an order was refused, and when a hold overtook the contract" {
   // The archive misses the transfer, so the order and the hold both get there first.
   input = """
     until 2030-01-01
@@ -171,13 +188,13 @@ fn audit_some_days(sample: Sample, edit rng: random.Rng) {
   })
 }
 
-test "on any day, the register agrees with the plan and the trace" (seed: u32) with scenarios {
+test "on any day, the register agrees with the plan and the trace" (seed: u32) {
   var rng = random.new(seed)
   sample = Sample(edit rng)
   audit_some_days(sample, edit rng)
 }
 
-test "it agrees when the wait for reports has an end, too" (seed: u32) with scenarios {
+test "it agrees when the wait for reports has an end, too" (seed: u32) {
   var rng = random.new(seed)
   sample = Sample.with_wait(edit rng)
   audit_some_days(sample, edit rng)
@@ -202,19 +219,19 @@ fn audit_whole_run(sample: Sample, edit rng: random.Rng) {
   })
 }
 
-test "everything is done on its day, and finished in the end" (seed: u32) with scenarios {
+test "everything is done on its day, and finished in the end" (seed: u32) {
   var rng = random.new(seed)
   sample = Sample(edit rng)
   audit_whole_run(sample, edit rng)
 }
 
-test "so it is when the wait for reports has an end" (seed: u32) with scenarios {
+test "so it is when the wait for reports has an end" (seed: u32) {
   var rng = random.new(seed)
   sample = Sample.with_wait(edit rng)
   audit_whole_run(sample, edit rng)
 }
 
-test "the random plans lead to a certificate without each repository" with scenarios {
+test "the random plans lead to a certificate without each repository" {
   var registers = ""
   with_tool(() => {
     for seed in 0..200 {
@@ -229,7 +246,7 @@ test "the random plans lead to a certificate without each repository" with scena
   }
 }
 
-test "a late hold stops the order that's due on its day, and its release sends it" with scenarios {
+test "a late hold stops the order that's due on its day, and its release sends it" {
   input = """
     until 2020-12-31
     archive after 1 year
@@ -263,16 +280,11 @@ test "a late hold stops the order that's due on its day, and its release sends i
     lee   dune    2020-01-14  TOO LATE: destruction began on 2020-01-13, released on 2020-02-01
 
     """
-  with_tool(() => {
-    expect run_command("--trace", input: input) == CommandResult { stdout }
-  })
+  expect_output("--trace", input, stdout)
 }
 
-test "a late hold saves nothing once the orders to purge have gone out" with scenarios {
-  input = """
-    until 2022-06-01
-    archive after 2 years
-    offsite after 5 years
+test "a late hold saves nothing once the orders to purge have gone out" {
+  input = settings(until: "2022-06-01") + """
     delay 3 to 3 days
     contract birch signed 2015-03-01 keep 7 years
     amendment birch-term signed 2021-01-15 keep 1 year
@@ -295,23 +307,15 @@ test "a late hold saves nothing once the orders to purge have gone out" with sce
     lee   cedar   2022-03-09  TOO LATE: destruction began on 2022-03-05
 
     """
-  with_tool(() => {
-    expect run_command("", input: input) == CommandResult { stdout }
-  })
+  expect_output("", input, stdout)
 }
 
-test "the register ends with a row that sums up the matter" with scenarios {
-  with_tool(() => {
-    expect run_command("", input: matter_example)
-      == CommandResult { stdout: matter_example_register }
-  })
+test "the register ends with a row that sums up the matter" {
+  expect_output("", matter_example, matter_example_register)
 }
 
-test "each matter that's placed so far has a row, in the plan's order" with scenarios {
-  input = """
-    until 2024-01-01
-    archive after 2 years
-    offsite after 5 years
+test "each matter that's placed so far has a row, in the plan's order" {
+  input = settings(until: "2024-01-01") + """
     matter tax placed 2023-05-01 released 2023-09-01
       covers party bank
     matter lee placed 2023-05-01
@@ -366,38 +370,29 @@ test "each matter that's placed so far has a row, in the plan's order" with scen
   })
 }
 
-test "a misspelled party, or a hold with a matter's name, exits with 1" with scenarios {
-  misspelled = """
-    until 2024-01-01
-    archive after 2 years
-    offsite after 5 years
+test "a misspelled party exits with 1" {
+  input = settings(until: "2024-01-01") + """
     contract acme signed 2015-03-01 keep 7 years
       party acme
     matter lee placed 2021-01-01
       covers party acme
       covers party acne
     """
-  clashing = """
-    until 2024-01-01
-    archive after 2 years
-    offsite after 5 years
+  expect_mistake(input, "line 8: no family has the party `acne`")
+}
+
+test "a hold with a matter's name exits with 1" {
+  input = settings(until: "2024-01-01") + """
     contract acme signed 2015-03-01 keep 7 years
       party acme
       hold lee placed 2020-01-01
     matter lee placed 2021-01-01
       covers party acme
     """
-  with_tool(() => {
-    expect run_command("", input: misspelled)
-      == CommandResult { exit_code: 1, stderr: "holds: line 8: no family has the party `acne`\n" }
-    expect run_command("", input: clashing) == CommandResult {
-      exit_code: 1,
-      stderr: "holds: line 6: a hold can't have the name of the matter `lee`\n",
-    }
-  })
+  expect_mistake(input, "line 6: a hold can't have the name of the matter `lee`")
 }
 
-test "a matter's report has a finding for each signed document that it holds" with scenarios {
+test "a matter's report has a finding for each signed document that it holds" {
   stdout = """
     Matter lee on 2022-06-01
 
@@ -410,12 +405,10 @@ test "a matter's report has a finding for each signed document that it holds" wi
     dune           working   2022-05-30  UNSECURED: hold not yet acknowledged
 
     """
-  with_tool(() => {
-    expect run_command("--matter lee", input: matter_example) == CommandResult { stdout }
-  })
+  expect_output("--matter lee", matter_example, stdout)
 }
 
-test "a loss is still reported once the matter is released" with scenarios {
+test "a loss is still reported once the matter is released" {
   input = matter_example
     .replace("until 2022-06-01", "until 2023-01-01")
     .replace("placed 2022-03-05", "placed 2022-03-05 released 2022-09-01")
@@ -431,17 +424,11 @@ test "a loss is still reported once the matter is released" with scenarios {
     dune           working   2022-05-30  released
 
     """
-  with_tool(() => {
-    expect run_command("--matter lee", input: input) == CommandResult { stdout }
-  })
+  expect_output("--matter lee", input, stdout)
 }
 
-test "the last erasure counts even if it ends a move, and a copy in transit may still arrive"
-    with scenarios {
-  input = """
-    until 2023-06-01
-    archive after 2 years
-    offsite after 5 years
+test "the last erasure counts even if it ends a move, and a copy in transit may still arrive" {
+  input = settings(until: "2023-06-01") + """
     delay 3 to 3 days
     outage working from 2022-03-11 through 2022-03-11
     outage archive from 2023-03-11 through 2023-03-11
@@ -463,16 +450,11 @@ test "the last erasure counts even if it ends a move, and a copy in transit may 
       gum-term  archive   2023-03-09  UNSECURED: hold too late
 
     """
-  with_tool(() => {
-    expect run_command("--matter lee", input: input) == CommandResult { stdout }
-  })
+  expect_output("--matter lee", input, stdout)
 }
 
-test "a matter's trace leaves out a family that it's yet to hold" with scenarios {
-  input = """
-    until 2020-12-31
-    archive after 2 years
-    offsite after 5 years
+test "a matter's trace leaves out a family that it's yet to hold" {
+  input = settings(until: "2020-12-31") + """
     contract acme signed 2020-01-01 keep 10 days
     contract birch signed 2020-01-01 keep 10 days
     matter lee placed 2020-01-12
@@ -492,20 +474,15 @@ test "a matter's trace leaves out a family that it's yet to hold" with scenarios
     birch     working   2020-01-12  secured on 2020-01-14
 
     """
-  with_tool(() => {
-    expect run_command("--trace --matter lee", input: input) == CommandResult { stdout }
-  })
+  expect_output("--trace --matter lee", input, stdout)
 }
 
-test "a matter that's yet to be placed has only its headings" with scenarios {
+test "a matter that's yet to be placed has only its headings" {
   stdout = "Matter lee on 2022-03-04\n\nDOCUMENT  LOCATION  HELD FROM  FINDING\n"
-  with_tool(() => {
-    expect run_command("--matter lee --until 2022-03-04", input: matter_example)
-      == CommandResult { stdout }
-  })
+  expect_output("--matter lee --until 2022-03-04", matter_example, stdout)
 }
 
-test "an unknown matter exits with 2, unless the plan has a mistake" with scenarios {
+test "an unknown matter exits with 2, unless the plan has a mistake" {
   with_tool(() => {
     expect run_command("--trace --matter Lee", input: matter_example)
       == CommandResult { exit_code: 2, stderr: "holds: the plan has no matter `Lee`\n" }
@@ -536,8 +513,7 @@ fn audit_matters(docket: Docket, until: Day, seed: Int) {
   expect single_spaced(rest) == if rows.size > 2 { rows } else { [] }
 }
 
-test "on any day, what's said of a matter agrees with the plan and the trace" (seed: u32)
-    with scenarios {
+test "on any day, what's said of a matter agrees with the plan and the trace" (seed: u32) {
   var rng = random.new(seed)
   docket = Docket(edit rng)
   with_tool(() => {
@@ -547,8 +523,7 @@ test "on any day, what's said of a matter agrees with the plan and the trace" (s
   })
 }
 
-test "a certificate that lacks reports leaves what's said of a matter true" (seed: u32)
-    with scenarios {
+test "a certificate that lacks reports leaves what's said of a matter true" (seed: u32) {
   var rng = random.new(seed)
   var docket = Docket(edit rng)
   docket.sample.certify_after = rng.between(1, 12)
@@ -558,7 +533,7 @@ test "a certificate that lacks reports leaves what's said of a matter true" (see
 // Rule 1, from nothing but what's printed.
 test "a document that's called secured is still there on any later day until the release" (
   seed: u32,
-) with scenarios {
+) {
   var rng = random.new(seed)
   docket = Docket(edit rng)
   with_tool(() => {
@@ -578,7 +553,7 @@ test "a document that's called secured is still there on any later day until the
   })
 }
 
-test "the random plans lead to every finding" with scenarios {
+test "the random plans lead to every finding" {
   var reports = ""
   with_tool(() => {
     for seed in 0..100 {
@@ -593,12 +568,8 @@ test "the random plans lead to every finding" with scenarios {
   }
 }
 
-test "a disposal is certified without a repository that's down, once the wait has passed"
-    with scenarios {
-  input = """
-    until 2022-06-01
-    archive after 2 years
-    offsite after 5 years
+test "a disposal is certified without a repository that's down, once the wait has passed" {
+  input = settings(until: "2022-06-01") + """
     certify after 30 days
     outage offsite from 2022-01-01 through 2022-12-31
     contract acme signed 2019-03-01 keep 3 years
@@ -612,16 +583,11 @@ test "a disposal is certified without a repository that's down, once the wait ha
       acme-prices  none      destroyed, certified on 2022-04-03 without a report from offsite
 
     """
-  with_tool(() => {
-    expect run_command("", input: input) == CommandResult { stdout }
-  })
+  expect_output("", input, stdout)
 }
 
-test "each family's wait runs from its own first report" with scenarios {
-  input = """
-    until 2022-04-03
-    archive after 2 years
-    offsite after 5 years
+test "each family's wait runs from its own first report" {
+  input = settings(until: "2022-04-03") + """
     certify after 30 days
     outage offsite from 2022-01-01 through 2022-12-31
     contract acme signed 2019-02-28 keep 3 years
@@ -637,16 +603,11 @@ test "each family's wait runs from its own first report" with scenarios {
     cedar     none      destroyed, certified on 2022-04-03 without a report from offsite
 
     """
-  with_tool(() => {
-    expect run_command("", input: input) == CommandResult { stdout }
-  })
+  expect_output("", input, stdout)
 }
 
-test "a report that comes after the certificate doesn't change it" with scenarios {
-  input = """
-    until 2024-01-01
-    archive after 2 years
-    offsite after 5 years
+test "a report that comes after the certificate doesn't change it" {
+  input = settings(until: "2024-01-01") + """
     certify after 30 days
     outage working from 2022-01-01 through 2022-12-31
     contract dune signed 2015-03-01 keep 7 years
@@ -660,16 +621,11 @@ test "a report that comes after the certificate doesn't change it" with scenario
       dune-term  none      destroyed, certified on 2022-04-03 without a report from working
 
     """
-  with_tool(() => {
-    expect run_command("", input: input) == CommandResult { stdout }
-  })
+  expect_output("", input, stdout)
 }
 
-test "reports that come on the wait's last day make an ordinary certificate" with scenarios {
-  input = """
-    until 2020-12-31
-    archive after 2 years
-    offsite after 5 years
+test "reports that come on the wait's last day make an ordinary certificate" {
+  input = settings(until: "2020-12-31") + """
     certify after 6 days
     delay 3 to 3 days
     contract elm signed 2020-01-01 keep 10 days
@@ -681,16 +637,11 @@ test "reports that come on the wait's last day make an ordinary certificate" wit
     elm       none      destroyed, certified on 2020-01-24
 
     """
-  with_tool(() => {
-    expect run_command("", input: input) == CommandResult { stdout }
-  })
+  expect_output("", input, stdout)
 }
 
-test "messages that were sent before the certificate still arrive" with scenarios {
-  input = """
-    until 2020-12-31
-    archive after 2 years
-    offsite after 5 years
+test "messages that were sent before the certificate still arrive" {
+  input = settings(until: "2020-12-31") + """
     certify after 5 days
     delay 3 to 3 days
     contract elm signed 2020-01-01 keep 10 days
@@ -716,16 +667,11 @@ test "messages that were sent before the certificate still arrive" with scenario
     elm       none      destroyed, certified on 2020-01-23 without a report from archive, offsite
 
     """
-  with_tool(() => {
-    expect run_command("--trace", input: input) == CommandResult { stdout }
-  })
+  expect_output("--trace", input, stdout)
 }
 
-test "the office doesn't send a repeat that's due on the day of the certificate" with scenarios {
-  input = """
-    until 2020-12-31
-    archive after 2 years
-    offsite after 5 years
+test "the office doesn't send a repeat that's due on the day of the certificate" {
+  input = settings(until: "2020-12-31") + """
     certify after 14 days
     outage offsite from 2020-01-01 through 2020-06-30
     contract elm signed 2020-01-01 keep 10 days
@@ -751,16 +697,11 @@ test "the office doesn't send a repeat that's due on the day of the certificate"
     elm       none      destroyed, certified on 2020-01-28 without a report from offsite
 
     """
-  with_tool(() => {
-    expect run_command("--trace", input: input) == CommandResult { stdout }
-  })
+  expect_output("--trace", input, stdout)
 }
 
-test "a late hold doesn't pause the wait" with scenarios {
-  input = """
-    until 2020-12-31
-    archive after 2 years
-    offsite after 5 years
+test "a late hold doesn't pause the wait" {
+  input = settings(until: "2020-12-31") + """
     certify after 30 days
     contract elm signed 2020-01-01 keep 10 days
     matter lee placed 2020-01-13
@@ -779,32 +720,20 @@ test "a late hold doesn't pause the wait" with scenarios {
     lee     1         0        0          1     0     0         NOT SECURE
 
     """
-  with_tool(() => {
-    expect run_command("", input: input) == CommandResult { stdout }
-  })
+  expect_output("", input, stdout)
 }
 
-test "a second `certify after` exits with 1" with scenarios {
-  input = """
-    until 2022-06-01
-    archive after 2 years
-    offsite after 5 years
+test "a second `certify after` exits with 1" {
+  input = settings(until: "2022-06-01") + """
     certify after 30 days
     contract acme signed 2019-03-01 keep 3 years
     certify after 60 days
     """
-  with_tool(() => {
-    expect run_command("", input: input)
-      == CommandResult { exit_code: 1, stderr: "holds: line 6: `certify after` is given twice\n" }
-  })
+  expect_mistake(input, "line 6: `certify after` is given twice")
 }
 
-test "a party that looks like an earlier one exits with 1, with or without a matter"
-    with scenarios {
-  by_case = """
-    until 2022-12-01
-    archive after 2 years
-    offsite after 5 years
+test "a party that differs from an earlier one only in case exits with 1" {
+  input = settings(until: "2022-12-01") + """
     contract a signed 2019-03-01 keep 3 years
     party Acme
     contract b signed 2019-03-01 keep 3 years
@@ -812,35 +741,25 @@ test "a party that looks like an earlier one exits with 1, with or without a mat
     matter m placed 2020-01-01
     covers party Acme
     """
-  unseen = """
-    until 2022-12-01
-    archive after 2 years
-    offsite after 5 years
-    contract a signed 2019-03-01 keep 3 years
-    party M\u{fc}ller
-    contract b signed 2019-03-01 keep 3 years
-    party Mu\u{308}ller\u{a0}\u{200b}
-    """
-  ending = "on line 5, but is typed differently\n"
-  with_tool(() => {
-    expect run_command("", input: by_case) == CommandResult {
-      exit_code: 1,
-      stderr: "holds: line 7: the party `acme` looks like `Acme` {ending}",
-    }
-
-    expect run_command("", input: unseen) == CommandResult {
-      exit_code: 1,
-      stderr: "holds: line 7: the party `Mu\u{308}ller\u{a0}\u{200b}` looks like `M\u{fc}ller` {ending}",
-    }
-  })
+  message = "line 7: the party `acme` looks like `Acme` on line 5, but is typed differently"
+  expect_mistake(input, message)
 }
 
-test "an amendment isn't moved to its destruction while a hold races the disposal order"
-    with scenarios {
-  input = """
-    until 2022-12-01
-    archive after 2 years
-    offsite after 5 years
+test "a party that differs invisibly from an earlier one exits with 1, even with no matter" {
+  first = "M\u{fc}ller"
+  second = "Mu\u{308}ller\u{a0}\u{200b}"
+  input = settings(until: "2022-12-01") + """
+    contract a signed 2019-03-01 keep 3 years
+    party {first}
+    contract b signed 2019-03-01 keep 3 years
+    party {second}
+    """
+  message = "line 7: the party `{second}` looks like `{first}` on line 5, but is typed differently"
+  expect_mistake(input, message)
+}
+
+test "an amendment isn't moved to its destruction while a hold races the disposal order" {
+  input = settings(until: "2022-12-01") + """
     delay 1 to 9 days
     contract a signed 2019-03-01 keep 3 years
     amendment b signed 2020-03-04 keep 1 year
@@ -855,16 +774,11 @@ test "an amendment isn't moved to its destruction while a hold races the disposa
       b       working   2022-03-03  UNSECURED: hold too late
 
     """
-  with_tool(() => {
-    expect run_command("--seed 26 --matter m", input: input) == CommandResult { stdout }
-  })
+  expect_output("--seed 26 --matter m", input, stdout)
 }
 
-test "a move that waited for a hold is ordered on the day of the acknowledgment" with scenarios {
-  input = """
-    until 2022-12-01
-    archive after 2 years
-    offsite after 5 years
+test "a move that waited for a hold is ordered on the day of the acknowledgment" {
+  input = settings(until: "2022-12-01") + """
     outage archive from 2022-03-03 through 2022-03-04
     contract a signed 2019-03-01 keep 3 years
     amendment b signed 2020-03-04 keep 1 year
@@ -907,16 +821,11 @@ test "a move that waited for a hold is ordered on the day of the acknowledgment"
     h     a       2022-03-03  acknowledged on 2022-03-12
 
     """
-  with_tool(() => {
-    expect run_command("--trace", input: input) == CommandResult { stdout }
-  })
+  expect_output("--trace", input, stdout)
 }
 
-test "a move only waits after a disposal order, and while the hold stands" with scenarios {
-  input = """
-    until 2022-12-01
-    archive after 2 years
-    offsite after 5 years
+test "a move only waits after a disposal order, and while the hold stands" {
+  input = settings(until: "2022-12-01") + """
     outage offsite from 2022-01-01 through 2022-12-31
     contract racing signed 2015-03-01 keep 7 years
     amendment waits signed 2020-04-01 keep 1 year
@@ -945,16 +854,11 @@ test "a move only waits after a disposal order, and while the hold stands" with 
     h     freed   2022-03-10  not yet acknowledged, released on 2022-11-30
 
     """
-  with_tool(() => {
-    expect run_command("", input: input) == CommandResult { stdout }
-  })
+  expect_output("", input, stdout)
 }
 
-test "the contract goes on moving, so that the hold can be answered" with scenarios {
-  input = """
-    until 2022-12-01
-    archive after 2 years
-    offsite after 5 years
+test "the contract goes on moving, so that the hold can be answered" {
+  input = settings(until: "2022-12-01") + """
     outage offsite from 2022-02-01 through 2022-03-31
     contract a signed 2017-02-15 keep through 2022-03-01
     amendment b signed 2020-03-20 keep 1 year
@@ -971,16 +875,11 @@ test "the contract goes on moving, so that the hold can be answered" with scenar
     h     a       2022-03-10  acknowledged on 2022-04-10
 
     """
-  with_tool(() => {
-    expect run_command("", input: input) == CommandResult { stdout }
-  })
+  expect_output("", input, stdout)
 }
 
-test "a name that a `#` would cut short exits with 1" with scenarios {
-  input = """
-    until 2022-12-01
-    archive after 2 years
-    offsite after 5 years
+test "a name that a `#` would cut short exits with 1" {
+  input = settings(until: "2022-12-01") + """
     contract a signed 2019-03-01 keep 3 years
     party Store #12
     contract b signed 2019-03-01 keep 3 years
@@ -988,17 +887,12 @@ test "a name that a `#` would cut short exits with 1" with scenarios {
     matter m placed 2020-01-01
     covers party Store #12
     """
-  stderr = "holds: line 5: a name is one word, and a comment after it begins with `#` and a space\n"
-  with_tool(() => {
-    expect run_command("", input: input) == CommandResult { exit_code: 1, stderr }
-  })
+  message = "line 5: a name is one word, and a comment after it begins with `#` and a space"
+  expect_mistake(input, message)
 }
 
-test "names that differ by an accent or after a `#` are two parties" with scenarios {
-  input = """
-    until 2022-12-01
-    archive after 2 years
-    offsite after 5 years
+test "names that differ by an accent or after a `#` are two parties" {
+  input = settings(until: "2022-12-01") + """
     contract a signed 2019-03-01 keep 3 years
     party Müller # the supplier
     contract b signed 2019-03-01 keep 3 years
@@ -1028,7 +922,5 @@ test "names that differ by an accent or after a `#` are two parties" with scenar
     m       2         2        0          0     0     0         secure
 
     """
-  with_tool(() => {
-    expect run_command("", input: input) == CommandResult { stdout }
-  })
+  expect_output("", input, stdout)
 }
