@@ -6,6 +6,11 @@ import ./samples { Dispute, File, Paper, Sample }
 
 const sites: List<Text> = ["working", "archive", "offsite"]
 
+// The model doesn't line up columns, so what's printed is compared with it in this form.
+pub fn single_spaced(text: Str) -> List<Text> {
+  text.lines().map(line => line.words().list().join(" "))
+}
+
 // One family's part of the trace.
 pub type Story { file: File, certify_after: Int?, until: Day, lines: List<(Day, Text)> }
 

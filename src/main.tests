@@ -1,9 +1,5 @@
 // These tests run the real main on a simulated machine.
 import server/scenarios { CommandResult, run_command }
-import ./auditor { Story, Summary }
-import ./dockets { Docket }
-import ./protocol { Day }
-import ./samples { Sample }
 
 const example: Str = embed "../examples/department.plan"
 const example_register: Str = embed "../examples/department.register"
@@ -155,95 +151,6 @@ test "a trace says why an order was refused, and when a hold overtook the contra
     expect output.contains("2020-01-06 acme: archive records it, and waits for the contract\n")
     expect output.contains("acme      archive   kept for hold h\n")
   })
-}
-
-fn single_spaced(text: Str) -> List<Text> {
-  text.lines().map(line => line.words().list().join(" "))
-}
-
-// Runs the sample, checks its register against the model's, and returns its trace.
-fn audited_trace(sample: Sample, until: Day) -> Text {
-  output = run_command("--trace", input: sample.plan(until))
-  expect output.exit_code == 0
-  at = output.stdout.find_bytes("\nRegister on") else panic("there's no register")
-  trace = output.stdout[..at]
-  register = single_spaced(output.stdout[at + 1..])
-  expect register == auditor.expected_register(sample, trace, until)
-
-  // Whatever the model says, only a certified disposal is called destroyed.
-  for row in register.filter(line => line.contains("destroyed")) {
-    expect sample.files.any(file => {
-      file.papers.any(paper => row.starts_with(paper.name))
-        and trace.contains(" {file.name()}: office certifies the disposal\n")
-    })
-  }
-
-  trace
-}
-
-fn audit_some_days(sample: Sample, edit rng: random.Rng) {
-  dates = [rng.below(20) - 2, 18 + rng.below(15), 33 + rng.below(40)]
-  with_tool(() => {
-    for offset in dates { _ = audited_trace(sample, samples.first_day + offset) }
-  })
-}
-
-test "on any day, the register agrees with the plan and the trace" (seed: u32) {
-  var rng = random.new(seed)
-  sample = Sample(edit rng)
-  audit_some_days(sample, edit rng)
-}
-
-test "it agrees when the wait for reports has an end, too" (seed: u32) {
-  var rng = random.new(seed)
-  sample = Sample.with_wait(edit rng)
-  audit_some_days(sample, edit rng)
-}
-
-fn audit_whole_run(sample: Sample, edit rng: random.Rng) {
-  soon = samples.first_day + rng.below(90)
-  much_later = samples.first_day + 36_500
-  with_tool(() => {
-    start = audited_trace(sample, soon)
-    whole = audited_trace(sample, much_later)
-    for file in sample.files {
-      so_far = Story(sample, file, start, soon)
-      so_far.expect_punctuality(sample)
-
-      story = Story(sample, file, whole, much_later)
-      story.expect_holds_obeyed()
-      story.expect_nothing_after_certificate()
-      story.expect_finished()
-      expect so_far.is_start_of(story)
-    }
-  })
-}
-
-test "everything is done on its day, and finished in the end" (seed: u32) {
-  var rng = random.new(seed)
-  sample = Sample(edit rng)
-  audit_whole_run(sample, edit rng)
-}
-
-test "so it is when the wait for reports has an end" (seed: u32) {
-  var rng = random.new(seed)
-  sample = Sample.with_wait(edit rng)
-  audit_whole_run(sample, edit rng)
-}
-
-test "the random plans lead to a certificate without each repository" {
-  var registers = ""
-  with_tool(() => {
-    for seed in 0..200 {
-      var rng = random.new(seed)
-      input = Sample.with_wait(edit rng).plan(samples.first_day + 200)
-      registers.add(run_command("", input: input).stdout)
-    }
-  })
-
-  for silent in ["working", "archive", "offsite", "archive, offsite"] {
-    expect registers.count("without a report from {silent}\n") >= 5
-  }
 }
 
 test "a late hold stops the order that's due on its day, and its release sends it" {
@@ -489,83 +396,6 @@ test "an unknown matter exits with 2, unless the plan has a mistake" {
     expect run_command("plan --matter tax-audit").exit_code == 2
     expect run_command("--matter lee", input: "until").exit_code == 1
   })
-}
-
-// Checks the register and each matter's report against a run of the same holds, typed out.
-fn audit_matters(docket: Docket, until: Day, seed: Int) {
-  sample = docket.typed_out()
-  input = docket.plan(until)
-  options = "--trace --seed {seed}"
-  typed = run_command(options, input: sample.plan(until)).stdout
-  trace = typed[..typed.find_bytes("\nRegister on") else panic("there's no register")]
-  rest = run_command(options, input: input).stdout.strip_prefix(typed) else panic("the runs differ")
-
-  var rows: List<Text> = ["", "MATTER FAMILIES SECURED UNSECURED LOST GONE RELEASED STATUS"]
-  for lawsuit in docket.lawsuits {
-    summary = Summary(lawsuit.dispute, sample, trace, until)
-    if lawsuit.dispute.placed <= until { rows.push(summary.register_row()) }
-
-    events = trace.lines().filter(line => summary.families.any(name => line.contains(" {name}: ")))
-    output = run_command("{options} --matter {lawsuit.dispute.name}", input: input).stdout
-    expect single_spaced(output) == single_spaced(events.join("\n")) + [""] + summary.report()
-  }
-
-  expect single_spaced(rest) == if rows.size > 2 { rows } else { [] }
-}
-
-test "on any day, what's said of a matter agrees with the plan and the trace" (seed: u32) {
-  var rng = random.new(seed)
-  docket = Docket(edit rng)
-  with_tool(() => {
-    for offset in [rng.below(35), 25 + rng.below(40)] {
-      audit_matters(docket, samples.first_day + offset, seed)
-    }
-  })
-}
-
-test "a certificate that lacks reports leaves what's said of a matter true" (seed: u32) {
-  var rng = random.new(seed)
-  var docket = Docket(edit rng)
-  docket.sample.certify_after = rng.between(1, 12)
-  with_tool(() => audit_matters(docket, samples.first_day + 25 + rng.below(40), seed))
-}
-
-// Rule 1, from nothing but what's printed.
-test "a document that's called secured is still there on any later day until the release" (
-  seed: u32,
-) {
-  var rng = random.new(seed)
-  docket = Docket(edit rng)
-  with_tool(() => {
-    for lawsuit in docket.lawsuits {
-      matter = lawsuit.dispute
-      last = (matter.released else matter.placed + 400) - 1
-      day = matter.placed + rng.below(15)
-      if day > last { continue }
-
-      report = run_command("--matter {matter.name}", input: docket.plan(day)).stdout
-      later = single_spaced(run_command("", input: docket.plan(rng.between(day, last))).stdout)
-      for row in single_spaced(report).filter(row => row.contains("secured on")) {
-        name = row.cut(' ').0
-        expect later.any(each => each.starts_with("{name} ") and each.contains(" kept for "))
-      }
-    }
-  })
-}
-
-test "the random plans lead to every finding" {
-  var reports = ""
-  with_tool(() => {
-    for seed in 0..100 {
-      var rng = random.new(seed)
-      input = Docket(edit rng).plan(samples.first_day + rng.below(65))
-      reports.add(run_command("--matter m0", input: input).stdout)
-    }
-  })
-
-  for words in ["released", "secured", "not yet", "too late", "before", "LOST", "after"] {
-    expect reports.count(words) >= 5
-  }
 }
 
 test "a disposal is certified without a repository that's down, once the wait has passed" {
