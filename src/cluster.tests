@@ -172,7 +172,7 @@ test "a hostile network does no harm, and the work is finished once it heals" (s
   for run in 0..40 { survive_hostile_run(two_documents, random.stream(seed, run)) }
 }
 
-test "the same goes for a family of any size and dates" (seed: u32) {
+test "a family of any size and dates comes through a hostile network" (seed: u32) {
   for run in 0..20 {
     var rng = random.stream(seed, run)
     schedules = random_schedules(edit rng)
@@ -180,7 +180,7 @@ test "the same goes for a family of any size and dates" (seed: u32) {
   }
 }
 
-test "and for an office that stops waiting for reports after a day" (seed: u32) {
+test "a family comes through a hostile network though the office waits only a day" (seed: u32) {
   for run in 0..20 {
     var rng = random.stream(seed, run)
     schedules = random_schedules(edit rng)

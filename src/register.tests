@@ -144,7 +144,7 @@ test "the end of the wait doesn't certify a copy that's left in a silent reposit
     == "  acme-prices | none | destroyed, certified on 2023-03-05"
 }
 
-test "nor one that a late hold keeps" {
+test "the end of the wait doesn't certify a copy that a late hold keeps" {
   lines = "certify after 30 days\nhold lee placed 2022-04-01"
   expect rows_after_outage("2024-01-01", lines)[1]
     == "  acme-prices | working | kept for late hold lee"

@@ -61,22 +61,29 @@ test "a certificate waits for a repository that's down" {
   expect run_until("2022-01-09", outage).office.certified_on is not none
 }
 
-// The days on which the office orders working to purge. It's down for all of them.
-fn purge_days(hold: Str) -> List<Text> {
+// The days on which the office sends an order, while one repository is down. The contract is in
+// the archive, and its disposal is due on 01-02.
+fn sending_days(down: Site, more_lines: Str, is_order: fn(Message) -> Bool) -> List<Text> {
   parsed = plan.parse("""
     until 2021-01-20
     archive after 1 year
     offsite after 20 years
-    outage working from 2021-01-01 through 2021-12-31
+    outage {down.name} from 2021-01-01 through 2021-12-31
     contract acme signed 2010-01-01 keep through 2021-01-01
-    {hold}
+    {more_lines}
     """)
   var days = List<Text>()
   _ = run(parsed, parsed.families[0], random.new(1), (today, event) => {
-    if event is :posted(none, :request(:working, :purge), _) { days.push(dates.format(today)[5..]) }
+    if event is :posted(none, message, _) and is_order(message) {
+      days.push(dates.format(today)[5..])
+    }
   })
 
   days
+}
+
+fn purge_days(hold: Str) -> List<Text> {
+  sending_days(:working, hold, message => message is :request(:working, :purge))
 }
 
 test purge_days {
@@ -89,24 +96,9 @@ test purge_days {
   "hold h placed 2021-01-11 released 2021-01-11" => ["01-04", "01-11", "01-18"]
 }
 
-// The days on which the office orders the amendment moved. The disposal order goes out on 01-02,
-// and the archive misses everything.
 fn move_days(hold: Str) -> List<Text> {
-  parsed = plan.parse("""
-    until 2021-01-20
-    archive after 1 year
-    offsite after 20 years
-    outage archive from 2021-01-01 through 2021-12-31
-    contract acme signed 2010-01-01 keep through 2021-01-01
-    amendment price signed 2020-01-04 keep 1 day
-    {hold}
-    """)
-  var days = List<Text>()
-  _ = run(parsed, parsed.families[0], random.new(1), (today, event) => {
-    if event is :posted(none, :request(_, :move(1)), _) { days.push(dates.format(today)[5..]) }
-  })
-
-  days
+  lines = "amendment price signed 2020-01-04 keep 1 day\n{hold}"
+  sending_days(:archive, lines, message => message is :request(_, :move(1)))
 }
 
 test move_days {

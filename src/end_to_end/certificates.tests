@@ -81,7 +81,7 @@ test "reports that come on the wait's last day make an ordinary certificate" {
   expect_output("", input, stdout)
 }
 
-test "messages that were sent before the certificate still arrive" {
+test "reports that are on their way arrive after the certificate, and don't change it" {
   input = settings(until: "2020-12-31") + """
     certify after 5 days
     delay 3 to 3 days
@@ -111,7 +111,7 @@ test "messages that were sent before the certificate still arrive" {
   expect_output("--trace", input, stdout)
 }
 
-test "a report that comes after the certificate doesn't change it" {
+test "a certificate stays as it is when the silent repository is up again" {
   input = settings(until: "2024-01-01") + """
     certify after 30 days
     outage working from 2022-01-01 through 2022-12-31

@@ -23,7 +23,7 @@ test "an amendment isn't moved to its destruction while a hold races the disposa
   expect_output("--seed 26 --matter m", input, stdout)
 }
 
-test "a move that waited for a hold is ordered on the day of the acknowledgment" {
+test "a move that was paused for a hold is ordered on the day of the acknowledgment" {
   input = settings(until: "2022-12-01") + """
     outage archive from 2022-03-03 through 2022-03-04
     contract a signed 2019-03-01 keep 3 years
@@ -70,7 +70,7 @@ test "a move that waited for a hold is ordered on the day of the acknowledgment"
   expect_output("--trace", input, stdout)
 }
 
-test "a move only waits after a disposal order, and while the hold stands" {
+test "a move is only paused after a disposal order, and while the hold stands" {
   input = settings(until: "2022-12-01") + """
     outage offsite from 2022-01-01 through 2022-12-31
     contract racing signed 2015-03-01 keep 7 years
@@ -103,7 +103,7 @@ test "a move only waits after a disposal order, and while the hold stands" {
   expect_output("", input, stdout)
 }
 
-test "the contract goes on moving, so that the hold can be answered" {
+test "a contract moves while its amendments are paused, so that the hold can be answered" {
   input = settings(until: "2022-12-01") + """
     outage offsite from 2022-02-01 through 2022-03-31
     contract a signed 2017-02-15 keep through 2022-03-01

@@ -41,7 +41,7 @@ test "on any day, the register agrees with the plan and the trace" (seed: u32) {
   audit_some_days(sample, edit rng)
 }
 
-test "it agrees when the wait for reports has an end, too" (seed: u32) {
+test "with `certify after`, the register agrees with the plan and the trace" (seed: u32) {
   var rng = random.new(seed)
   sample = Sample.with_wait(edit rng)
   audit_some_days(sample, edit rng)
@@ -72,7 +72,7 @@ test "everything is done on its day, and finished in the end" (seed: u32) {
   audit_whole_run(sample, edit rng)
 }
 
-test "so it is when the wait for reports has an end" (seed: u32) {
+test "with `certify after`, everything is done on its day, and finished in the end" (seed: u32) {
   var rng = random.new(seed)
   sample = Sample.with_wait(edit rng)
   audit_whole_run(sample, edit rng)
