@@ -1,6 +1,6 @@
 // These tests run the real main on a simulated machine. The ones here are about the command line,
 // and end_to_end/ has a file for each other subject, which uses the same helpers.
-import server/scenarios { CommandResult, run_command }
+import server/scenarios { CommandResult, run_command, write_file }
 
 const example: Str = embed "../examples/department.plan"
 const example_register: Str = embed "../examples/department.register"
@@ -51,6 +51,27 @@ test "an earlier date shows the same run partway through" {
     register = run_command("plan --until 2021-06-01").stdout
     expect register.starts_with("Register on 2021-06-01\n")
     expect register.ends_with("tax-audit  birch   2021-05-12  acknowledged on 2021-06-01\n")
+  })
+}
+
+test "an earlier date can show a move, a signing and a disposal that are yet to be done" {
+  legal = settings(until: "2030-01-01") + """
+    contract acme signed 2020-02-29 keep 3 years
+    amendment acme-renewal signed 2023-01-31 keep 13 months
+    contract birch signed 2015-03-01 keep 7 years
+    """
+  stdout = """
+    Register on 2022-03-02
+
+    DOCUMENT        LOCATION                                 STATUS
+    acme            working and archive (moving to archive)  kept for retention through 2023-02-28; retention of acme-renewal through 2024-02-29
+      acme-renewal  -                                        to be signed on 2023-01-31
+    birch           offsite                                  awaiting the disposal order
+
+    """
+  with_tool(() => {
+    write_file("legal.plan", legal)
+    expect run_command("legal.plan --until 2022-03-02") == CommandResult { stdout }
   })
 }
 

@@ -158,3 +158,42 @@ test "the office doesn't send a repeat that's due on the day of the certificate"
     """
   expect_output("--trace", input, stdout)
 }
+
+test "a disposal stays open past the wait if a copy was last heard of in a silent repository" {
+  input = settings(until: "2022-12-01") + """
+    certify after 30 days
+    outage working from 2022-02-01 through 2022-12-31
+    contract left signed 2015-03-01 keep 7 years
+    amendment behind signed 2021-01-15 keep 1 year
+    contract clear signed 2015-03-01 keep 7 years
+    """
+  stdout = """
+    Register on 2022-12-01
+
+    DOCUMENT  LOCATION  STATUS
+    left      none      no stored copy, not certified: no report from working
+      behind  working   awaiting destruction, which began on 2022-03-03
+    clear     none      destroyed, certified on 2022-04-03 without a report from working
+
+    """
+  expect_output("", input, stdout)
+}
+
+test "a disposal stays open past the wait if a move to a silent repository was ordered" {
+  input = settings(until: "2022-12-01") + """
+    certify after 30 days
+    outage offsite from 2022-01-01 through 2022-12-31
+    outage archive from 2022-03-04 through 2022-12-31
+    contract ordered signed 2020-03-03 keep through 2022-03-01
+    contract unordered signed 2020-03-04 keep through 2022-03-01
+    """
+  stdout = """
+    Register on 2022-12-01
+
+    DOCUMENT   LOCATION  STATUS
+    ordered    none      no stored copy, not certified: no report from archive, offsite
+    unordered  none      destroyed, certified on 2022-04-03 without a report from archive, offsite
+
+    """
+  expect_output("", input, stdout)
+}

@@ -157,6 +157,26 @@ test "a matter that's yet to be placed has only its headings" {
   expect_output("--matter lee --until 2022-03-04", matter_example, stdout)
 }
 
+const hold_and_later_matter = settings(until: "2022-12-01") + """
+  contract acme signed 2019-03-01 keep 7 years
+  hold audit placed 2020-01-01
+  matter lee placed 2022-12-02
+  covers contract acme
+
+  """
+
+test "a matter that's yet to be placed shows no typed hold, in a plan with CR LF" {
+  stdout = "Matter lee on 2022-12-01\n\nDOCUMENT  LOCATION  HELD FROM  FINDING\n"
+  expect_output("--matter lee", hold_and_later_matter.replace("\n", "\r\n"), stdout)
+}
+
+test "a typed hold's name is an unknown matter" {
+  with_tool(() => {
+    expect run_command("--matter audit", input: hold_and_later_matter)
+      == CommandResult { exit_code: 2, stderr: "holds: the plan has no matter `audit`\n" }
+  })
+}
+
 test "an unknown matter exits with 2, unless the plan has a mistake" {
   with_tool(() => {
     expect run_command("--trace --matter Lee", input: matter_example)

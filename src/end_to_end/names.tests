@@ -54,6 +54,17 @@ test "a name that a `#` would cut short exits with 1" {
   expect_mistake(input, message)
 }
 
+test "a `#` that would cut a contract's name short is reported before a party that's unknown" {
+  input = settings(until: "2022-12-01") + """
+    contract store signed 2019-03-01 keep 7 years
+    matter lee placed 2020-01-01
+    covers party nobody
+    covers contract store #12
+    """
+  message = "line 7: a name is one word, and a comment after it begins with `#` and a space"
+  expect_mistake(input, message)
+}
+
 test "names that differ by an accent or after a `#` are two parties" {
   input = settings(until: "2022-12-01") + """
     contract a signed 2019-03-01 keep 3 years

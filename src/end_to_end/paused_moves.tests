@@ -123,3 +123,35 @@ test "a contract moves while its amendments are paused, so that the hold can be 
     """
   expect_output("", input, stdout)
 }
+
+test "a disposal order that an earlier hold beat still pauses moves under a later one" {
+  input = settings(until: "2023-12-01") + """
+    outage archive from 2022-03-03 through 2022-03-03
+    outage archive from 2023-01-01 through 2023-12-31
+    contract a signed 2019-03-01 keep 3 years
+    amendment waits signed 2021-02-01 keep 1 year
+    hold first placed 2022-03-03
+    hold second placed 2023-01-10
+    contract b signed 2019-03-01 keep 3 years
+    amendment moves signed 2021-02-01 keep 1 year
+    hold first placed 2022-03-02
+    hold second placed 2023-01-10
+    """
+  stdout = """
+    Register on 2023-12-01
+
+    DOCUMENT  LOCATION                     STATUS
+    a         archive                      kept for hold first; hold second (not yet acknowledged)
+      waits   working                      kept for hold first; hold second (not yet acknowledged)
+    b         archive                      kept for hold first; hold second (not yet acknowledged)
+      moves   working (moving to archive)  kept for hold first; hold second (not yet acknowledged)
+
+    HOLD    FAMILY  PLACED      OUTCOME
+    first   a       2022-03-03  acknowledged on 2022-03-05
+    second  a       2023-01-10  not yet acknowledged
+    first   b       2022-03-02  acknowledged on 2022-03-11
+    second  b       2023-01-10  not yet acknowledged
+
+    """
+  expect_output("", input, stdout)
+}
