@@ -1,7 +1,7 @@
 // The office and the three repositories together, for one family. The network is left outside: any
 // message that has ever been sent may be delivered at any time, any number of times, or never.
 import ./network { Days }
-import ./office { Office, Schedule, has_only_sent, has_standing_hold, has_waited, is_ruled_out }
+import ./office { Office, Schedule, has_standing_hold, has_waited }
 import ./protocol { Day, DocumentId, HoldNumber, Message, Site, contract }
 import ./repository { Repository, Response, Stage }
 
@@ -22,8 +22,9 @@ pub type Cluster {
   claim every message in @sent { follows_an_order(self, message) }
   claim every document in 0..@office.schedules.size { is_where_ordered(self, document) }
 
-  // The office remembers a disposal order for good, since it can't be recalled.
-  claim @office.has_ordered_disposal == any number: HoldNumber { is_ordered(self, number) }
+  // The office remembers just the orders that it has really sent.
+  claim @office.orders.has_disposal == any number: HoldNumber { is_ordered(self, number) }
+  claim every document in 0..@office.schedules.size { is_destination_right(self, document) }
 
   // A certificate or an answer is never taken back, and no retention period changes.
   claim every method {
@@ -344,12 +345,14 @@ pub fn Cluster.stop_waiting(edit self) {
     @office.certified_on is not none
   }
 
-  @office.stop_waiting(@sent, @today)
+  @office.stop_waiting(@today)
 }
 
 // Has the office write its outstanding requests, and returns them for the network to carry.
 pub fn Cluster.send_requests(edit self) -> List<Message> {
-  claim @today == old @today and has_only_sent(old @office, @office)
+  claim @today == old @today and @office.holds == old @office.holds
+  claim @office.locations == old @office.locations and @office.emptied == old @office.emptied
+  claim @office.certified_on == old @office.certified_on
   claim never panics
 
   // Rule 8. While any hold stands, nothing that's sent orders destruction.
@@ -373,8 +376,7 @@ pub fn Cluster.send_requests(edit self) -> List<Message> {
 
   claim if @office.certified_on is not none { result.size == 0 }
 
-  requests = @office.requests(@today)
-  @office.record_sending(requests)
+  requests = @office.send_requests(@today)
   @sent.extend(requests)
   requests
 }

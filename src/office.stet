@@ -17,12 +17,43 @@ pub fn Schedule.is_due_to_leave(self, site: Site, today: Day) -> Bool {
 pub type Answer = unanswered | acknowledged(Day) | too_late(Day)
 pub data Hold { answer: Answer, is_released: Bool = false }
 
+// What the office remembers of the orders that it has sent. None can be recalled, so each counts
+// for good, even if it was lost.
+pub data SentOrders {
+  destinations: List<Site>,  // Where each document was last ordered to, or else where it started.
+  has_disposal: Bool = false,
+}
+
+fn SentOrders.record(edit self, requests: [Message]) {
+  claim @has_disposal
+    == (old @has_disposal or any request in requests { request is :request(_, :dispose(_)) })
+
+  // A document has a new destination just if one of the requests moves it there.
+  claim @destinations.size == (old @destinations).size and every document, to in @destinations {
+    if any from: Site {
+      from != :offsite and requests.has(:request(from, :move(document)))
+    } {
+      to.previous() is some(from) and requests.has(:request(from, :move(document)))
+    } else {
+      to == (old @destinations)[document]
+    }
+  }
+
+  for request in requests {
+    match request {
+      :request(from, :move(document)) => if from.next() is some(to) { @destinations[document] = to }
+      :request(_, :dispose(_)) => @has_disposal = true
+      else => {}
+    }
+  }
+}
+
 pub type Office {
   pub readonly schedules: List<Schedule>,
   pub readonly certify_after: Days?,    // How long it waits for the last reports, if not forever.
   pub readonly locations: List<Site>,   // Where each document's last finished move took it.
   pub readonly holds: List<Hold> = [],  // Hold number n is at index n - 1.
-  pub readonly has_ordered_disposal: Bool = false,
+  pub readonly orders: SentOrders,
   pub readonly emptied: List<Site> = [],     // The repositories that have reported destruction.
   pub readonly first_heard_on: Day? = none,  // When the first of those reports came.
   pub readonly certified_on: Day? = none,
@@ -48,7 +79,8 @@ pub spec fn has_standing_hold(office: Office) -> Bool {
 
 pub fn Office.new(schedules: [Schedule], certify_after: Days? = none) -> Office {
   locations = List.filled(schedules.size, Site.working)
-  Office { schedules: copy schedules, certify_after, locations }
+  orders = SentOrders { destinations: locations }
+  Office { schedules: copy schedules, certify_after, locations, orders }
 }
 
 pub fn Office.place_hold(edit self, today: Day) -> HoldNumber {
@@ -70,7 +102,7 @@ fn Office.may_dispose(self, today: Day) -> Bool {
 }
 
 spec fn is_racing(office: Office) -> Bool {
-  office.has_ordered_disposal
+  office.orders.has_disposal
     and any hold in office.holds { hold.answer == :unanswered and not hold.is_released }
 }
 
@@ -106,7 +138,7 @@ spec fn asks_for_holds(office: Office, requests: [Message]) -> Bool {
 }
 
 // Returns every request that's due and still lacks its report.
-pub fn Office.requests(self, today: Day) -> List<Message> {
+fn Office.requests(self, today: Day) -> List<Message> {
   require @locations.size == @schedules.size > 0
   claim every message in result { is_called_for(self, message, today) }
   claim every message: Message {
@@ -133,8 +165,8 @@ pub fn Office.requests(self, today: Day) -> List<Message> {
 
   // While a hold may yet lose to a disposal order, a move could carry an amendment to its
   // destruction. The contract can't wait, since it has to arrive before a hold is answered.
-  amendments_wait = @has_ordered_disposal
-    and @holds.any(hold => hold.answer == :unanswered and not hold.is_released)
+  amendments_wait =
+    @orders.has_disposal and @holds.any(hold => hold.answer == :unanswered and not hold.is_released)
   for document, site in @locations {
     invariant asks_for_holds(self, requests)
     invariant every earlier in 0..document {
@@ -157,13 +189,13 @@ pub fn Office.requests(self, today: Day) -> List<Message> {
   requests
 }
 
-pub fn Office.record_sending(edit self, requests: [Message]) {
-  if requests.any(each => each is :request(_, :dispose(_))) { @has_ordered_disposal = true }
-}
+// Returns the outstanding requests for the network to carry, and remembers the orders among them.
+pub fn Office.send_requests(edit self, today: Day) -> List<Message> {
+  claim identical(self, Office { ..old self, orders: @orders })
 
-// Sending changes nothing at the office but its memory of a disposal order.
-pub spec fn has_only_sent(before: Office, after: Office) -> Bool {
-  after == before or after == Office { ..before, has_ordered_disposal: true }
+  requests = @requests(today)
+  @orders.record(requests)
+  requests
 }
 
 pub fn Office.receive(edit self, from: Site, report: Report, today: Day) {
@@ -203,34 +235,18 @@ pub fn Office.wait_ends_on(self) -> Day? {
 
 // Certifies without the last reports if the wait has ended. A certificate says that every copy is
 // gone (rule 3), so it can't do without a report from a repository that may have one.
-// Of the messages in `sent`, the office looks only at its own orders.
-pub fn Office.stop_waiting(edit self, sent: Set<Message>, today: Day) {
+pub fn Office.stop_waiting(edit self, today: Day) {
   end = @wait_ends_on() else return
   if today < end { return }
 
   silent = Site.all.filter(site => not @emptied.has(site))
-  if silent.any(site => @may_have_copy(site, sent)) { return }
+  if silent.any(site => @may_have_copy(site)) { return }
 
   @certified_on = today
   @certified_without = silent
 }
 
-// The office has heard that each document left this repository, or has never ordered it there.
-pub spec fn is_ruled_out(office: Office, site: Site, sent: Set<Message>) -> Bool {
-  every document, location in office.locations {
-    location != site
-      and (location.next() != site or not sent.has(:request(location, :move(document))))
-  }
-}
-
 // An order to move can't be recalled, so its transfer may have arrived unreported, or may yet.
-fn Office.may_have_copy(self, site: Site, sent: Set<Message>) -> Bool {
-  claim result == not is_ruled_out(self, site, sent)
-
-  for document, location in @locations {
-    if location == site { return true }
-    if location.next() == site and sent.has(:request(location, :move(document))) { return true }
-  }
-
-  false
+fn Office.may_have_copy(self, site: Site) -> Bool {
+  @locations.has(site) or @orders.destinations.has(site)
 }

@@ -91,23 +91,27 @@ test "the wait runs from the first report, whatever comes after it" {
   office.receive(:working, :destroyed, 7)
   office.release_hold(office.place_hold(8))
   office.receive(each(Site.working, Site.archive), :destroyed, 9)
-  office.stop_waiting(Set(), 16)
+  office.stop_waiting(16)
   expect office.certified_on is none
 
-  office.stop_waiting(Set(), 17)
+  office.stop_waiting(17)
   expect office.certified_on == 17 and office.requests(17) == []
 }
 
 test "the office can't do without a report from where it has ordered a document moved" {
-  var office = Office([kept_through(5), kept_through(5)], 10)
-  sent = Set.of([Message.request(:working, :move(each(0, 1)))])
+  moving = each(0, 1)
+  var schedules = [kept_through(5), kept_through(5)]
+  schedules[moving].archive_on = 5
+  var office = Office(schedules, 10)
+  expect office.send_requests(5) == [:request(:working, :move(moving))]
+
   office.receive(:working, :destroyed, 7)
-  office.stop_waiting(sent, 17)
+  office.stop_waiting(17)
   expect office.certified_on is none
   expect office.requests(17) == [:request(:archive, :purge), :request(:offsite, :purge)]
 
   office.receive(:archive, :destroyed, 20)
-  office.stop_waiting(sent, 20)
+  office.stop_waiting(20)
   expect office.certified_on == 20 and office.certified_without == [:offsite]
 }
 
@@ -115,7 +119,7 @@ test "after any disposal order, amendments wait until each hold that stands is a
   moving = Schedule { archive_on: 10, offsite_on: 20, keep_through: 5 }
   var office = Office([kept_through(5), moving])
   order: Message = :request(:working, :move(1))
-  office.record_sending(office.requests(6))
+  _ = office.send_requests(6)
   office.receive(:working, :held(office.place_hold(7)), 8)
   expect office.requests(10) == [order]
 

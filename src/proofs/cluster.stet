@@ -17,6 +17,7 @@ spec fn is_well_formed(cluster: Cluster) -> Bool {
   count = cluster.office.schedules.size
   count > 0
     and cluster.office.locations.size == count
+    and cluster.office.orders.destinations.size == count
     and cluster.working.site == :working
     and cluster.working.stages.size == count
     and cluster.archive.site == :archive
@@ -130,10 +131,18 @@ spec fn is_closed(office: Office, site: Site) -> Bool {
   office.emptied.has(site) or office.certified_without.has(site)
 }
 
+// The office has heard that each document left this repository, or has never ordered it there.
+spec fn is_ruled_out(cluster: Cluster, site: Site) -> Bool {
+  every document, location in cluster.office.locations {
+    location != site
+      and (location.next() != site or not is_ordered_from(cluster, location, document))
+  }
+}
+
 // Each repository has reported destruction, or can't have a copy.
 spec fn can_vouch(cluster: Cluster) -> Bool {
   every site: Site {
-    cluster.office.emptied.has(site) or is_ruled_out(cluster.office, site, cluster.sent)
+    cluster.office.emptied.has(site) or is_ruled_out(cluster, site)
   }
 }
 
@@ -202,6 +211,17 @@ spec fn follows_an_order(cluster: Cluster, message: Message) -> Bool {
 
 spec fn is_ordered_from(cluster: Cluster, site: Site, document: DocumentId) -> Bool {
   cluster.sent.has(:request(site, :move(document)))
+}
+
+// A document is bound for the next repository if it's been ordered to move, and otherwise stays.
+spec fn is_destination_right(cluster: Cluster, document: DocumentId) -> Bool {
+  location = cluster.office.locations.get(document) else return false
+  destination = cluster.office.orders.destinations.get(document) else return false
+  if is_ordered_from(cluster, location, document) {
+    location.next() == destination
+  } else {
+    location == destination
+  }
 }
 
 // Even once destruction has begun, no copy is ahead of the office's orders or behind its reports.
