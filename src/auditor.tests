@@ -269,7 +269,7 @@ fn Story.first_disposal_order(self) -> Day? {
 }
 
 // The days since the first disposal order on which a hold stood with no acknowledgment.
-fn Story.racing_days(self) -> Set<Day> {
+fn Story.paused_days(self) -> Set<Day> {
   var days = Set<Day>()
   first_order = @first_disposal_order() else return days
   for dispute in @file.disputes {
@@ -296,21 +296,21 @@ pub fn Story.expect_punctuality(self, sample: Sample) {
     })
   }
 
-  racing_days = @racing_days()
+  pause = @paused_days()
   for paper in @file.papers {
-    waiting_days = if paper.name == @file.name() { Set<Day>() } else { racing_days }
+    paused_days = if paper.name == @file.name() { Set<Day>() } else { pause }
     order = "the order to move {paper.name}"
     archived = @day_of("office gets word that {paper.name} has left working")
     offsite = @day_of("office gets word that {paper.name} has left archive")
     @expect_request(["working"], order, sample.retry_after, day => {
       paper.signed + sample.archive_after <= day
-        and not (is_by(archived, day) or is_by(news, day) or waiting_days.has(day))
+        and not (is_by(archived, day) or is_by(news, day) or paused_days.has(day))
     })
 
     @expect_request(["archive"], order, sample.retry_after, day => {
       paper.signed + sample.offsite_after <= day
         and is_by(archived, day)
-        and not (is_by(offsite, day) or is_by(news, day) or waiting_days.has(day))
+        and not (is_by(offsite, day) or is_by(news, day) or paused_days.has(day))
     })
   }
 

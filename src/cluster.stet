@@ -1,7 +1,7 @@
 // The office and the three repositories together, for one family. The network is left outside: any
 // message that has ever been sent may be delivered at any time, any number of times, or never.
 import ./network { Days }
-import ./office { Office, Schedule, has_standing_hold, has_waited }
+import ./office { Office, Schedule, are_amendments_paused, has_standing_hold, has_waited }
 import ./protocol { Day, DocumentId, HoldNumber, Message, Site, contract }
 import ./repository { Repository, Response, Stage }
 
@@ -140,12 +140,6 @@ spec fn is_ordered(cluster: Cluster, number: HoldNumber) -> Bool {
 
 pub spec fn orders_amendment_moved(message: Message) -> Bool {
   message is :request(_, :move(document)) and document != contract
-}
-
-// A disposal order has been sent, however long ago, and a hold stands with no answer at the office.
-pub spec fn has_open_race(cluster: Cluster) -> Bool {
-  (any number: HoldNumber { is_ordered(cluster, number) })
-    and any hold in cluster.office.holds { hold.answer == :unanswered and not hold.is_released }
 }
 
 pub spec fn has_begun_destruction(cluster: Cluster) -> Bool {
@@ -361,7 +355,7 @@ pub fn Cluster.send_requests(edit self) -> List<Message> {
   }
 
   // Rule 14. While a hold may yet lose to a disposal order, no amendment is ordered moved.
-  claim if has_open_race(old self) {
+  claim if are_amendments_paused(old @office) {
     every message in result { not orders_amendment_moved(message) }
   }
 
@@ -369,7 +363,7 @@ pub fn Cluster.send_requests(edit self) -> List<Message> {
   claim every document, site in @office.locations {
     if @office.schedules[document].is_due_to_leave(site, @today)
         and @office.emptied.size == 0
-        and (document == contract or not has_open_race(old self)) {
+        and (document == contract or not are_amendments_paused(old @office)) {
       result.has(:request(site, :move(document)))
     }
   }

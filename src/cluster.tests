@@ -231,7 +231,7 @@ test "a race is won by whichever reaches the contract first" {
   expect cluster.office.certified_on == 4 and cluster.has_no_copy()
 }
 
-test "five rounds are enough for an amendment that waits for a hold, which waits for two moves" {
+test "five rounds are enough for an amendment that's paused for a hold, which waits for two moves" {
   var cluster = Cluster(two_documents, last_date)
   _ = cluster.send_requests()
   _ = cluster.deliver(:request(:working, :move(0)))

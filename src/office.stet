@@ -94,14 +94,8 @@ pub fn Office.release_hold(edit self, number: HoldNumber) {
   @holds[number - 1].is_released = true
 }
 
-// A released hold has to be answered too. Otherwise the office couldn't tell, once the family was
-// destroyed, whether that hold had been too late.
-fn Office.may_dispose(self, today: Day) -> Bool {
-  @schedules.all(schedule => schedule.keep_through < today)
-    and @holds.all(hold => hold.is_released and hold.answer != :unanswered)
-}
-
-spec fn is_racing(office: Office) -> Bool {
+// A disposal order has been sent, however long ago, and a hold stands with no answer.
+pub spec fn are_amendments_paused(office: Office) -> Bool {
   office.orders.has_disposal
     and any hold in office.holds { hold.answer == :unanswered and not hold.is_released }
 }
@@ -116,12 +110,8 @@ pub spec fn is_called_for(office: Office, message: Message, today: Day) -> Bool 
   }
 
   match request {
-    :move(document) => office.locations.get(document) == site
-      and office.schedules.get(document) is some(schedule)
-      and schedule.is_due_to_leave(site, today)
-      and (document == contract or not is_racing(office))
-    :hold(number) => office.locations.get(contract) == site
-      and office.holds.get(number - 1)?.answer is some(:unanswered)
+    :move(_) => is_due_move(office, message, today)
+    :hold(_) => is_due_hold(office, message)
     :dispose(number) => office.locations.get(contract) == site
       and number == office.holds.size
       and (every schedule in office.schedules { schedule.keep_through < today })
@@ -130,11 +120,27 @@ pub spec fn is_called_for(office: Office, message: Message, today: Day) -> Bool 
   }
 }
 
-spec fn asks_for_holds(office: Office, requests: [Message]) -> Bool {
-  site = office.locations.get(contract) else return false
-  every index, hold in office.holds {
-    if hold.answer == :unanswered { requests.has(:request(site, :hold(index + 1))) }
-  }
+spec fn is_due_hold(office: Office, message: Message) -> Bool {
+  message is :request(site, :hold(number))
+    and office.locations.get(contract) == site
+    and office.holds.get(number - 1)?.answer is some(:unanswered)
+}
+
+spec fn is_due_move(office: Office, message: Message, today: Day) -> Bool {
+  message is :request(site, :move(document))
+    and office.locations.get(document) == site
+    and office.schedules.get(document) is some(schedule)
+    and schedule.is_due_to_leave(site, today)
+    and (document == contract or not are_amendments_paused(office))
+}
+
+// Returns the outstanding requests for the network to carry, and remembers the orders among them.
+pub fn Office.send_requests(edit self, today: Day) -> List<Message> {
+  claim identical(self, Office { ..old self, orders: @orders })
+
+  requests = @requests(today)
+  @orders.record(requests)
+  requests
 }
 
 // Returns every request that's due and still lacks its report.
@@ -146,15 +152,20 @@ fn Office.requests(self, today: Day) -> List<Message> {
   }
 
   var requests = List<Message>()
-  if not @emptied.is_empty() {
-    if @certified_on is not none { return requests }
-    if @standing > 0 { return requests }  // Even a late hold stops the purge.
+  if @emptied.is_empty() {
+    @ask_for_holds(edit requests)
+    @ask_for_moves(edit requests, today)
+    @ask_for_disposal(edit requests, today)
+  } else {
+    @ask_for_purges(edit requests)
+  }
 
-    for site in Site.all {
-      if not @emptied.has(site) { requests.push(:request(site, :purge)) }
-    }
+  requests
+}
 
-    return requests
+fn Office.ask_for_holds(self, edit requests: List<Message>) {
+  claim every message: Message {
+    requests.has(message) == ((old requests).has(message) or is_due_hold(self, message))
   }
 
   for index, hold in @holds {
@@ -162,40 +173,47 @@ fn Office.requests(self, today: Day) -> List<Message> {
       requests.push(:request(@locations[contract], :hold(index + 1)))
     }
   }
+}
 
-  // While a hold may yet lose to a disposal order, a move could carry an amendment to its
-  // destruction. The contract can't wait, since it has to arrive before a hold is answered.
-  amendments_wait =
-    @orders.has_disposal and @holds.any(hold => hold.answer == :unanswered and not hold.is_released)
-  for document, site in @locations {
-    invariant asks_for_holds(self, requests)
-    invariant every earlier in 0..document {
-      if @schedules[earlier].is_due_to_leave(@locations[earlier], today)
-          and (earlier == contract or not amendments_wait) {
-        requests.has(:request(@locations[earlier], :move(earlier)))
-      }
-    }
+fn Office.ask_for_moves(self, edit requests: List<Message>, today: Day) {
+  claim every message: Message {
+    requests.has(message) == ((old requests).has(message) or is_due_move(self, message, today))
+  }
 
-    if amendments_wait and document != contract { continue }
+  movable = if @are_amendments_paused() { @locations[..=contract] } else { @locations[..] }
+  for document, site in movable {
     if @schedules[document].is_due_to_leave(site, today) {
       requests.push(:request(site, :move(document)))
     }
   }
+}
 
+// Rule 14. While a hold may yet lose to a disposal order, a move could carry an amendment to its
+// destruction. The contract isn't paused, since it has to arrive before a hold is answered.
+fn Office.are_amendments_paused(self) -> Bool {
+  @orders.has_disposal and @holds.any(hold => hold.answer == :unanswered and not hold.is_released)
+}
+
+fn Office.ask_for_disposal(self, edit requests: List<Message>, today: Day) {
   if @may_dispose(today) {
     requests.push(:request(@locations[contract], :dispose(@holds.size)))
   }
-
-  requests
 }
 
-// Returns the outstanding requests for the network to carry, and remembers the orders among them.
-pub fn Office.send_requests(edit self, today: Day) -> List<Message> {
-  claim identical(self, Office { ..old self, orders: @orders })
+// A released hold has to be answered too. Otherwise the office couldn't tell, once the family was
+// destroyed, whether that hold had been too late.
+fn Office.may_dispose(self, today: Day) -> Bool {
+  @schedules.all(schedule => schedule.keep_through < today)
+    and @holds.all(hold => hold.is_released and hold.answer != :unanswered)
+}
 
-  requests = @requests(today)
-  @orders.record(requests)
-  requests
+fn Office.ask_for_purges(self, edit requests: List<Message>) {
+  if @certified_on is not none { return }
+  if @standing > 0 { return }  // Even a late hold stops the purge.
+
+  for site in Site.all {
+    if not @emptied.has(site) { requests.push(:request(site, :purge)) }
+  }
 }
 
 pub fn Office.receive(edit self, from: Site, report: Report, today: Day) {

@@ -115,7 +115,7 @@ test "the office can't do without a report from where it has ordered a document 
   expect office.certified_on == 20 and office.certified_without == [:offsite]
 }
 
-test "after any disposal order, amendments wait until each hold that stands is answered" {
+test "after any disposal order, amendments are paused until each hold that stands is answered" {
   moving = Schedule { archive_on: 10, offsite_on: 20, keep_through: 5 }
   var office = Office([kept_through(5), moving])
   order: Message = :request(:working, :move(1))

@@ -1,7 +1,8 @@
 // Takes one family through the calendar, skipping the days on which nothing happens.
 import random
-import ./cluster { Cluster, has_open_race, is_intact, orders_amendment_moved, orders_destruction }
+import ./cluster { Cluster, is_intact, orders_amendment_moved, orders_destruction }
 import ./network { Conditions, Network }
+import ./office { are_amendments_paused }
 import ./plan { Family, Plan, PlannedHold, has_holds_in_order }
 import ./protocol { Day, HoldNumber, Message, Site }
 import ./repository { Refusal }
@@ -207,7 +208,7 @@ fn Simulation.post_requests<E>(edit self, observe: fn(Event) fails E) {
 
   // Rule 14, likewise for first orders and repeated ones.
   claim before Network.post(_, message, _) {
-    not (orders_amendment_moved(message) and has_open_race(old @cluster))
+    not (orders_amendment_moved(message) and are_amendments_paused(old @cluster.office))
   }
 
   today = @cluster.today

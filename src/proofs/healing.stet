@@ -114,7 +114,7 @@ spec fn has_had_moves(cluster: Cluster, document: Int, rounds: Int) -> Bool {
 }
 
 // At worst, two rounds go on the contract's moves and one on holds. The last two go on the moves of
-// amendments that waited for those holds, or on the disposal order and the purges.
+// amendments that were paused for those holds, or on the disposal order and the purges.
 spec fn has_had_rounds(cluster: Cluster, rounds: Int) -> Bool {
   office = cluster.office
   has_had_moves(cluster, contract, rounds)
