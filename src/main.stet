@@ -9,6 +9,7 @@ import ./matter_report { MatterReport }
 import ./matters { MatterId }
 import ./narration
 import ./plan { Plan, has_holds_in_order }
+import ./plan_reader
 import ./register { Register }
 import ./simulation { follows_plan }
 
@@ -26,7 +27,7 @@ Options is cli.Cli {
 }
 
 fn read_plan(options: Options) -> Plan {
-  var parsed = plan.parse(io.reader_or_stdin(options.plan?.path()).read_all())
+  var parsed = plan_reader.parse(io.reader_or_stdin(options.plan?.path()).read_all())
   if options.until is some(date) { parsed.until = date.day_number() }
   parsed
 }
@@ -90,7 +91,7 @@ fn main() -> u8 {
   options = cli.read<Options>("holds") catch e { return cli.report(e) }
   parsed = read_plan(options) catch e {
     return match e {
-      plan.Mistake(mistake) => report_error(1, mistake.text())
+      plan_reader.Mistake(mistake) => report_error(1, mistake.text())
       io.Error(reason) => report_error(2, "{reason}")
     }
   }

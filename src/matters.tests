@@ -1,8 +1,9 @@
 import ./dates
+import ./plan_reader
 
 // Returns each family's holds, in the office's order, for matters typed among three families.
 fn holds_with(above: Str, below: Str = "") -> List<Text> {
-  parsed = plan.parse("""
+  parsed = plan_reader.parse("""
     until 2030-01-01
     archive after 2 years
     offsite after 5 years

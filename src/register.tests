@@ -1,8 +1,9 @@
 import random
+import ./plan_reader
 
 // Returns the register's rows for a plan of one family, with " | " between their cells.
 fn rows_of(text: Str, seed: Int = 1) -> List<Text> {
-  parsed = plan.parse(text)
+  parsed = plan_reader.parse(text)
   var register = Register(parsed.until, parsed.matters)
   register.add(
     parsed.families[0],

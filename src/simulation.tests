@@ -1,11 +1,12 @@
 import ./dates
+import ./plan_reader
 import ./protocol { Site }
 
 fn day(date: Str) -> Day { dates.parse(date) else panic("not a date") }
 
 // Runs a family whose disposal is due on 2021-01-02, when its contract is in the archive.
 fn run_until(until: Str, more_lines: Str, seed: Int = 1) -> Cluster {
-  parsed = plan.parse("""
+  parsed = plan_reader.parse("""
     until {until}
     archive after 1 year
     offsite after 20 years
@@ -64,7 +65,7 @@ test "a certificate waits for a repository that's down" {
 // The days on which the office sends an order, while one repository is down. The contract is in
 // the archive, and its disposal is due on 01-02.
 fn sending_days(down: Site, more_lines: Str, is_order: fn(Message) -> Bool) -> List<Text> {
-  parsed = plan.parse("""
+  parsed = plan_reader.parse("""
     until 2021-01-20
     archive after 1 year
     offsite after 20 years
