@@ -3,11 +3,15 @@ import ./dates { Period }
 import ./matters {
   Cover, Matter, MatterId, Target, families_by_target, is_held_as_covered, place_holds,
 }
-import ./network { Conditions, Days, Delay, Outage, Outages, Percent }
+import ./network { Conditions, Days, Outage, Outages }
 import ./office { Schedule }
 import ./parties { appearance }
 import ./plan { Document, Family, Plan, PlannedHold, has_holds_in_order }
-import ./protocol { Day, Site, contract }
+import ./plan_words {
+  Problem, problem, read_date, read_days, read_delay, read_outage, read_percent, read_period,
+  read_words,
+}
+import ./protocol { Day, contract }
 
 // A mistake with no line is about the plan as a whole.
 pub data Mistake { line: Int?, message: Text }
@@ -15,11 +19,6 @@ pub data Mistake { line: Int?, message: Text }
 pub fn Mistake.text(self) -> Text {
   if @line is some(line) { "line {line}: {@message}" } else { @message }
 }
-
-// What's wrong with the line that's being read.
-type Problem { message: Text }
-
-fn problem(message: Str) -> Problem { Problem { message } }
 
 // What has to be true of a line, but depends on lines that may come below it.
 type Check = has_covers(MatterId) | reaches_family(Target) | is_no_matter(hold: Text)
@@ -94,33 +93,18 @@ pub fn parse(contents: [u8]) -> Plan {
   }
 }
 
-// An editor may begin a new line at any of these, and show the rest of a comment as a statement.
-fn is_line_break(c: Char) -> Bool {
-  c is '\r' | '\u{b}' | '\u{c}' | '\u{85}' | '\u{2028}' | '\u{2029}'
-}
-
 fn Draft.read_line(edit self, line: Str) {
-  if line.trim().chars.any(is_line_break) {
-    fail problem("the line has a line break that isn't LF or CR LF")
-  }
-
-  var words = line.words().list()
-  if words.find_where(word => word.starts_with("#")) is some(comment) {
-    // The `#12` of `party Store #12` is likelier to be part of the name than a comment.
-    ends_in_name = words[..comment] is ["party", _] | ["covers", "contract" | "party", _]
-    if ends_in_name and words[comment] != "#" {
-      fail problem("a name is one word, and a comment after it begins with `#` and a space")
-    }
-
-    words.truncate(comment)
-  }
-
-  if words.any(word => word.chars.any(c => c.is_unsafe_to_print())) {
-    fail problem("the line has a control character")
-  }
-
+  words = read_words(line)
   match words {
     [] => {}
+    ["contract" | "amendment" | "hold" | "party", ..] => @read_family_line(words)
+    ["matter" | "covers", ..] => @read_matter_line(words)
+    else => @read_setting_or_outage(words)
+  }
+}
+
+fn Draft.read_setting_or_outage(edit self, words: [Str]) {
+  match words {
     ["until", date] => {
       @give_once("until")
       @until = read_date(date)
@@ -156,6 +140,12 @@ fn Draft.read_line(edit self, line: Str) {
     ["outage", site, "from", from, "through", through] => {
       @outages.push(read_outage(site, from, through))
     }
+    else => fail wrong_form(words[0])
+  }
+}
+
+fn Draft.read_family_line(edit self, words: [Str]) {
+  match words {
     ["contract", name, "signed", date, "keep", first, second] => {
       @give_once("contract {name}")
       @families.push(Family { documents: [@read_document(name, date, first, second)] })
@@ -169,6 +159,12 @@ fn Draft.read_line(edit self, line: Str) {
       @add_hold(name, read_date(placed), read_date(released))
     }
     ["party", name] => @add_party(name)
+    else => fail wrong_form(words[0])
+  }
+}
+
+fn Draft.read_matter_line(edit self, words: [Str]) {
+  match words {
     ["matter", name, "placed", placed] => @add_matter(name, read_date(placed), none)
     ["matter", name, "placed", placed, "released", released] => {
       @add_matter(name, read_date(placed), read_date(released))
@@ -177,11 +173,13 @@ fn Draft.read_line(edit self, line: Str) {
     ["covers", "contract", name, "from", from] => @add_cover(:contract(name), read_date(from))
     ["covers", "party", name] => @add_cover(:party(name), none)
     ["covers", "party", name, "from", from] => @add_cover(:party(name), read_date(from))
-    [keyword, ..] => {
-      form = form_of(keyword) else fail problem("a line can't begin with `{keyword}`")
-      fail problem("expected `{form}`")
-    }
+    else => fail wrong_form(words[0])
   }
+}
+
+fn wrong_form(keyword: Str) -> Problem {
+  form = form_of(keyword) else return problem("a line can't begin with `{keyword}`")
+  problem("expected `{form}`")
 }
 
 table form_of(keyword: Str) -> Str? {
@@ -318,43 +316,6 @@ fn Draft.check_matters(self) {
   }
 }
 
-fn read_date(word: Str) -> Day {
-  dates.parse(word) else fail problem("`{word}` isn't a date such as 2027-01-31")
-}
-
-fn read_period(count: Str, unit: Str) -> Period {
-  Period.parse(count, unit) else fail problem("`{count} {unit}` isn't a period such as 7 years")
-}
-
 fn end_of(period: Period, start: Day) -> Day {
   period.after(start) else fail problem("a period runs past the year 9999")
-}
-
-fn read_percent(word: Str) -> Percent {
-  if word.strip_suffix("%")?.parse_digits(10) is some(number)
-      and Percent.of(number) is some(share) {
-    return share
-  }
-
-  fail problem("`{word}` isn't a share from 0% to 100%")
-}
-
-fn read_days(word: Str) -> Days {
-  if word.parse_digits(10) is some(number) and Days.of(number) is some(days) { return days }
-  fail problem("`{word}` isn't a number of days from 1 to 3652424")
-}
-
-fn read_delay(first: Str, second: Str) -> Delay {
-  shortest = read_days(first)
-  longest = read_days(second)
-  if longest < shortest { fail problem("the shorter delay has to come first") }
-  Delay { shortest, longest }
-}
-
-fn read_outage(name: Str, first: Str, second: Str) -> Outage {
-  site = Site.from_name(name) else fail problem("`{name}` isn't working, archive or offsite")
-  from = read_date(first)
-  through = read_date(second)
-  if through < from { fail problem("the outage ends before it begins") }
-  Outage { site, from, through }
 }

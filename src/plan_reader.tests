@@ -176,7 +176,7 @@ test "the network is reliable unless the plan says otherwise" {
   expect plan.conditions == Conditions {
     loss: 100,
     duplication: 5,
-    delay: Delay { shortest: 2, longest: 9 },
+    delay: network.Delay { shortest: 2, longest: 9 },
     outages: Outages([Outage { site: :archive, from: 1, through: 3 }]),
   }
 }
