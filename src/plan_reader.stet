@@ -1,7 +1,7 @@
 // Reads the plan that reviewers write. README.md describes its lines.
 import ./dates { Period }
 import ./matters {
-  Cover, Matter, MatterId, Target, families_by_target, is_held_as_covered, place_holds,
+  Cover, FamilyId, Matter, MatterId, Target, families_by_target, is_held_as_covered, place_holds,
 }
 import ./network { Conditions, Days, Outage, Outages }
 import ./office { Schedule }
@@ -23,6 +23,26 @@ pub fn Mistake.text(self) -> Text {
 // What has to be true of a line, but depends on lines that may come below it.
 type Check = has_covers(MatterId) | reaches_family(Target) | is_no_matter(hold: Text)
 
+table Setting   | text: Str {
+  until         | "until"
+  archive_after | "archive after"
+  offsite_after | "offsite after"
+  lose          | "lose"
+  duplicate     | "duplicate"
+  delay         | "delay"
+  retry_after   | "retry after"
+  certify_after | "certify after"
+}
+
+// What a plan may give only once. The last three may come again in another family.
+type Given =
+  | setting(Setting)
+  | contract(Text)
+  | matter(Text)
+  | amendment(Text, FamilyId)
+  | hold(Text, FamilyId)
+  | party(Text, FamilyId)
+
 // How a party's name was first typed, and where.
 data Spelling { name: Text, line: Int }
 
@@ -39,8 +59,8 @@ type Draft {
   certify_after: Days? = none,
   families: List<Family> = [],
   matters: List<Matter> = [],
-  is_in_matter: Bool = false,              // A matter has begun since the last contract.
-  given: Set<Text> = Set(),                // The settings and names that mustn't be given again.
+  is_in_matter: Bool = false,  // A matter has begun since the last contract.
+  given: Set<Given> = Set(),
   spellings: Map<Text, Spelling> = Map(),  // By appearance.
 }
   claim every family in @families {
@@ -106,35 +126,35 @@ fn Draft.read_line(edit self, line: Str) {
 fn Draft.read_setting_or_outage(edit self, words: [Str]) {
   match words {
     ["until", date] => {
-      @give_once("until")
+      @give_once(:setting(:until))
       @until = read_date(date)
     }
     ["archive", "after", count, unit] => {
-      @give_once("archive after")
+      @give_once(:setting(:archive_after))
       @archive_after = read_period(count, unit)
     }
     ["offsite", "after", count, unit] => {
-      @give_once("offsite after")
+      @give_once(:setting(:offsite_after))
       @offsite_after = read_period(count, unit)
     }
     ["lose", share] => {
-      @give_once("lose")
+      @give_once(:setting(:lose))
       @conditions.loss = read_percent(share)
     }
     ["duplicate", share] => {
-      @give_once("duplicate")
+      @give_once(:setting(:duplicate))
       @conditions.duplication = read_percent(share)
     }
     ["delay", shortest, "to", longest, "day" | "days"] => {
-      @give_once("delay")
+      @give_once(:setting(:delay))
       @conditions.delay = read_delay(shortest, longest)
     }
     ["retry", "after", count, "day" | "days"] => {
-      @give_once("retry after")
+      @give_once(:setting(:retry_after))
       @retry_after = read_days(count)
     }
     ["certify", "after", count, "day" | "days"] => {
-      @give_once("certify after")
+      @give_once(:setting(:certify_after))
       @certify_after = read_days(count)
     }
     ["outage", site, "from", from, "through", through] => {
@@ -147,7 +167,7 @@ fn Draft.read_setting_or_outage(edit self, words: [Str]) {
 fn Draft.read_family_line(edit self, words: [Str]) {
   match words {
     ["contract", name, "signed", date, "keep", first, second] => {
-      @give_once("contract {name}")
+      @give_once(:contract(name))
       @families.push(Family { documents: [@read_document(name, date, first, second)] })
       @is_in_matter = false
     }
@@ -201,9 +221,20 @@ table form_of(keyword: Str) -> Str? {
   else        => none
 }
 
-fn Draft.give_once(edit self, what: Str) {
-  if @given.has(what) { fail problem("`{what}` is given twice") }
-  @given.add(what)
+fn Draft.give_once(edit self, take given: Given) {
+  if @given.has(given) { fail problem("`{@describe(given)}` is given twice") }
+  @given.add(given)
+}
+
+fn Draft.describe(self, given: Given) -> Text {
+  match given {
+    :setting(setting) => setting.text
+    :contract(name) => "contract {name}"
+    :matter(name) => "matter {name}"
+    :amendment(name, at) => "amendment {name} of {@families[at].name()}"
+    :hold(name, at) => "hold {name} on {@families[at].name()}"
+    :party(name, at) => "party {name} of {@families[at].name()}"
+  }
 }
 
 // The two words after `keep` are a period, or `through` and a date.
@@ -230,11 +261,14 @@ fn Draft.read_document(self, name: Str, date: Str, first: Str, second: Str) -> D
 }
 
 fn Draft.add_amendment(edit self, take amendment: Document) {
-  family_name = @latest_family_name()
-  if amendment.name == family_name { fail problem("an amendment can't have its contract's name") }
-  @give_once("amendment {amendment.name} of {family_name}")
+  at = @current_family()
+  if amendment.name == @families[at].name() {
+    fail problem("an amendment can't have its contract's name")
+  }
 
-  edit family = @families[@families.size - 1]
+  @give_once(:amendment(amendment.name, at))
+
+  edit family = @families[at]
   if amendment.signed < family.documents[contract].signed {
     fail problem("the amendment is signed before its contract")
   }
@@ -243,17 +277,19 @@ fn Draft.add_amendment(edit self, take amendment: Document) {
 }
 
 fn Draft.add_hold(edit self, name: Str, placed: Day, released: Day?) {
-  @give_once("hold {name} on {@latest_family_name()}")
+  at = @current_family()
+  @give_once(:hold(name, at))
   if released is some(day) and day < placed {
     fail problem("the hold is released before it's placed")
   }
 
-  @families[@families.size - 1].holds.push(PlannedHold { name, placed, released })
+  @families[at].holds.push(PlannedHold { name, placed, released })
   @checks.push((@line, :is_no_matter(name)))
 }
 
 fn Draft.add_party(edit self, name: Str) {
-  @give_once("party {name} of {@latest_family_name()}")
+  at = @current_family()
+  @give_once(:party(name, at))
   first = @spellings.get_or_insert(appearance(name), Spelling { name, line: @line })
   if first.name != name {
     fail problem(
@@ -261,17 +297,17 @@ fn Draft.add_party(edit self, name: Str) {
     )
   }
 
-  @families[@families.size - 1].parties.push(name)
+  @families[at].parties.push(name)
 }
 
-fn Draft.latest_family_name(self) -> Text {
-  family = @families.last() else fail problem("a contract has to come first")
+fn Draft.current_family(self) -> FamilyId {
+  if @families.is_empty() { fail problem("a contract has to come first") }
   if @is_in_matter { fail problem("a `matter` line has ended the family above") }
-  family.name()
+  @families.size - 1
 }
 
 fn Draft.add_matter(edit self, name: Str, placed: Day, released: Day?) {
-  @give_once("matter {name}")
+  @give_once(:matter(name))
   if released is some(day) and day < placed {
     fail problem("the matter is released before it's placed")
   }

@@ -1,5 +1,6 @@
 import random
 import ./dockets { Docket }
+import ./network { Delay }
 import ./samples { Sample }
 
 const settings = "until 2030-01-01\narchive after 18 months\noffsite after 5 years\n"
@@ -110,6 +111,20 @@ test mistake_in {
   settings + acme + acme => "5: `contract acme` is given twice"
 }
 
+test "each setting may be given once" {
+  (setting, value) = each(
+    ("until", "2030-01-01"),
+    ("archive after", "1 year"),
+    ("offsite after", "1 year"),
+    ("lose", "5%"),
+    ("duplicate", "5%"),
+    ("delay", "1 to 2 days"),
+    ("retry after", "1 day"),
+    ("certify after", "1 day"),
+  )
+  expect mistake_in("{setting} {value}\n".repeat(2)) == "2: `{setting}` is given twice"
+}
+
 fn mistake_below_acme(lines: Str) -> Text { mistake_in(settings + acme + lines) }
 
 test "a comment can't swallow the hold that an editor shows on the next line" {
@@ -176,7 +191,7 @@ test "the network is reliable unless the plan says otherwise" {
   expect plan.conditions == Conditions {
     loss: 100,
     duplication: 5,
-    delay: network.Delay { shortest: 2, longest: 9 },
+    delay: Delay { shortest: 2, longest: 9 },
     outages: Outages([Outage { site: :archive, from: 1, through: 3 }]),
   }
 }
