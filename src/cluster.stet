@@ -15,7 +15,7 @@ pub type Cluster {
   pub readonly offsite: Repository,
   pub readonly sent: Set<Message> = Set(),
 }
-  // These five carry `rules_hold`, below, from each step to the next.
+  // These five carry `does_no_harm`, below, from each step to the next.
   claim is_consistent(self)
   claim every message in @sent { is_justified(self, message) }
   claim every message in @sent { is_in_range(self, message) }
@@ -23,7 +23,7 @@ pub type Cluster {
   claim every document in 0..@office.schedules.size { is_where_ordered(self, document) }
 
   // The office remembers just the orders that it has really sent.
-  claim @office.orders.has_disposal == any number: HoldNumber { is_ordered(self, number) }
+  claim @office.orders.has_disposal == any number: HoldNumber { is_disposal_ordered(self, number) }
   claim every document in 0..@office.schedules.size { is_destination_right(self, document) }
 
   // A certificate or an answer is never taken back, and no retention period changes.
@@ -104,13 +104,13 @@ pub type Cluster {
   // order, and one is only written when every hold so far is acknowledged and released.
   claim every method {
     if has_begun_destruction(self) and not has_begun_destruction(old self) {
-      any number: HoldNumber { is_ordered(old self, number) }
+      any number: HoldNumber { is_disposal_ordered(old self, number) }
     }
   }
 
   claim every method {
     every number: HoldNumber {
-      if is_ordered(self, number) and not is_ordered(old self, number) {
+      if is_disposal_ordered(self, number) and not is_disposal_ordered(old self, number) {
         number == @office.holds.size
           and every hold in @office.holds { hold.answer is :acknowledged(_) and hold.is_released }
       }
@@ -132,7 +132,7 @@ pub spec fn orders_destruction(message: Message) -> Bool {
 
 // A disposal order has been sent, to whichever repository, that releases the holds through
 // `number`.
-spec fn is_ordered(cluster: Cluster, number: HoldNumber) -> Bool {
+spec fn is_disposal_ordered(cluster: Cluster, number: HoldNumber) -> Bool {
   cluster.sent.has(:request(:working, :dispose(number)))
     or cluster.sent.has(:request(:archive, :dispose(number)))
     or cluster.sent.has(:request(:offsite, :dispose(number)))
@@ -191,11 +191,8 @@ spec fn later(one: Day?, other: Day?) -> Day? {
 }
 
 pub spec fn is_intact(cluster: Cluster) -> Bool {
-  not has_begun_destruction(cluster) and every document in 0..cluster.office.schedules.size {
-    has_copy(cluster, :working, document)
-      or has_copy(cluster, :archive, document)
-      or has_copy(cluster, :offsite, document)
-  }
+  not has_begun_destruction(cluster)
+    and every document in 0..cluster.office.schedules.size { is_stored(cluster, document) }
 }
 
 spec fn is_due_next(schedule: Schedule, from: Site, to: Site, today: Day) -> Bool {
@@ -206,8 +203,8 @@ spec fn is_due_next(schedule: Schedule, from: Site, to: Site, today: Day) -> Boo
 // Which holds are released. The methods' claims say that only a reviewer's release changes this.
 pub spec fn releases(office: Office) -> [Bool] { office.holds.map(hold => hold.is_released) }
 
-// The rules in NOTES.md, for every state that a cluster can reach.
-pub proof fn rules_hold(cluster: Cluster) {
+// Rules 1 to 5 in NOTES.md, for every state that a cluster can reach.
+pub proof fn does_no_harm(cluster: Cluster) {
   // 1. An acknowledged hold preserves the family, from the moment that a repository sends word.
   claim every hold in cluster.office.holds {
     if hold.answer is :acknowledged(_) and not hold.is_released { is_intact(cluster) }

@@ -61,7 +61,7 @@ fn Cluster.settle(edit self) {
   expect @send_requests() == []
 }
 
-// The rules in NOTES.md, for one step.
+// What one step can show of rules 1, 2, 3, 5 and 12.
 fn expect_no_harm(before: Cluster, after: Cluster) {
   if after.is_kept() { expect after.has_every_document() }
   if after.office.certified_on is not none { expect after.has_no_copy() }

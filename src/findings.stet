@@ -1,6 +1,6 @@
 // What the register has to say about each document and hold, before it's put into words. It goes by
 // what's really in the repositories, which may be ahead of what the office has heard.
-import ./cluster { Cluster, began_destruction_on, has_begun_destruction, has_copy, is_intact }
+import ./cluster { Cluster, began_destruction_on, has_begun_destruction, is_intact, is_stored }
 import ./plan { Document, Family, PlannedHold }
 import ./protocol { Day, DocumentId, Site }
 import ./simulation { follows_plan, is_held_on, is_released_by, stands_on }
@@ -98,7 +98,7 @@ spec fn are_late_holds(names: [Text], family: Family, cluster: Cluster) -> Bool 
 spec fn is_true_status(status: Status, id: DocumentId, family: Family, cluster: Cluster) -> Bool {
   document = family.documents.get(id) else return false
   office = cluster.office
-  has_any_copy = any site: Site { has_copy(cluster, site, id) }
+  has_any_copy = is_stored(cluster, id)
   (status is :unsigned(_)) == (cluster.today < document.signed) and match status {
     :unsigned(day) => day == document.signed
     :kept(reasons) => is_intact(cluster)
@@ -169,12 +169,12 @@ fn status(
   }
 
   if cluster.destruction_began_on() is some(day) {
-    is_stored = not cluster.copies(id).is_empty()
+    has_any_copy = not cluster.copies(id).is_empty()
     if not standing.is_empty() {
-      return if is_stored { :kept_late(standing) } else { :stopped(standing) }
+      return if has_any_copy { :kept_late(standing) } else { :stopped(standing) }
     }
 
-    if is_stored { return :awaiting_destruction(day) }
+    if has_any_copy { return :awaiting_destruction(day) }
     return :uncertified(Site.all.filter(site => not cluster.office.emptied.has(site)))
   }
 

@@ -141,7 +141,7 @@ pub fn run<E>(
 
   simulation.cluster.advance_to(plan.until)
   proof keeping_follows_plan(simulation.cluster, family, simulation.calendar, simulation.kept)
-  proof cluster.rules_hold(simulation.cluster)
+  proof cluster.does_no_harm(simulation.cluster)
   simulation.cluster
 }
 

@@ -135,7 +135,7 @@ spec fn is_closed(office: Office, site: Site) -> Bool {
 spec fn is_ruled_out(cluster: Cluster, site: Site) -> Bool {
   every document, location in cluster.office.locations {
     location != site
-      and (location.next() != site or not is_ordered_from(cluster, location, document))
+      and (location.next() != site or not is_move_ordered(cluster, location, document))
   }
 }
 
@@ -201,15 +201,15 @@ spec fn is_in_range(cluster: Cluster, message: Message) -> Bool {
 // Every step of a move goes back to the office's order.
 spec fn follows_an_order(cluster: Cluster, message: Message) -> Bool {
   match message {
-    :request(:archive, :transfer(document, _)) => is_ordered_from(cluster, :working, document)
-    :request(:offsite, :transfer(document, _)) => is_ordered_from(cluster, :archive, document)
+    :request(:archive, :transfer(document, _)) => is_move_ordered(cluster, :working, document)
+    :request(:offsite, :transfer(document, _)) => is_move_ordered(cluster, :archive, document)
     :request(site, :receipt(document)) | :report(site, :moved(document)) =>
-      is_ordered_from(cluster, site, document)
+      is_move_ordered(cluster, site, document)
     else => true
   }
 }
 
-spec fn is_ordered_from(cluster: Cluster, site: Site, document: DocumentId) -> Bool {
+spec fn is_move_ordered(cluster: Cluster, site: Site, document: DocumentId) -> Bool {
   cluster.sent.has(:request(site, :move(document)))
 }
 
@@ -217,7 +217,7 @@ spec fn is_ordered_from(cluster: Cluster, site: Site, document: DocumentId) -> B
 spec fn is_destination_right(cluster: Cluster, document: DocumentId) -> Bool {
   location = cluster.office.locations.get(document) else return false
   destination = cluster.office.orders.destinations.get(document) else return false
-  if is_ordered_from(cluster, location, document) {
+  if is_move_ordered(cluster, location, document) {
     location.next() == destination
   } else {
     location == destination
@@ -227,8 +227,8 @@ spec fn is_destination_right(cluster: Cluster, document: DocumentId) -> Bool {
 // Even once destruction has begun, no copy is ahead of the office's orders or behind its reports.
 spec fn is_where_ordered(cluster: Cluster, document: DocumentId) -> Bool {
   location = cluster.office.locations.get(document) else return false
-  (not has_copy(cluster, :archive, document) or is_ordered_from(cluster, :working, document))
-    and (not has_copy(cluster, :offsite, document) or is_ordered_from(cluster, :archive, document))
+  (not has_copy(cluster, :archive, document) or is_move_ordered(cluster, :working, document))
+    and (not has_copy(cluster, :offsite, document) or is_move_ordered(cluster, :archive, document))
     and (location == :working or stage(cluster, :working, document) == :gone)
     and (location != :offsite or stage(cluster, :archive, document) == :gone)
 }
