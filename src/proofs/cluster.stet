@@ -209,10 +209,6 @@ spec fn follows_an_order(cluster: Cluster, message: Message) -> Bool {
   }
 }
 
-spec fn is_move_ordered(cluster: Cluster, site: Site, document: DocumentId) -> Bool {
-  cluster.sent.has(:request(site, :move(document)))
-}
-
 // A document is bound for the next repository if it's been ordered to move, and otherwise stays.
 spec fn is_destination_right(cluster: Cluster, document: DocumentId) -> Bool {
   location = cluster.office.locations.get(document) else return false
