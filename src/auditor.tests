@@ -1,5 +1,5 @@
 // A slow, plain model of the register. It reads only a sample's facts and the printed trace, so it
-// shares nothing with the plan's parser, the nodes or the findings.
+// shares nothing with the plan's reader, the nodes, the statuses or the findings.
 import ./dates
 import ./protocol { Day }
 import ./samples { Dispute, File, Paper, Sample }

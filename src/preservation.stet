@@ -1,7 +1,7 @@
 // What became of each document under a matter's hold, and what that adds up to, before it's put
-// into words. Like the register's other findings, it goes by what's really in the repositories.
+// into words. Like the register's statuses, it goes by what's really in the repositories.
 import ./cluster { Cluster, has_begun_destruction, is_intact, is_stored, last_erased_on }
-import ./findings { Outcome }
+import ./statuses { Outcome }
 import ./matters { Matter }
 import ./plan { Family, PlannedHold }
 import ./protocol { Day }
@@ -51,7 +51,7 @@ pub fn under_hold(family: Family, cluster: Cluster, index: Size) -> List<Finding
       and if found is some(finding) { is_true_finding(finding, id, index, family, cluster) }
   }
 
-  if_stored = with_copy(cluster.office.holds[index].is_released, findings.outcome(cluster, index))
+  if_stored = with_copy(cluster.office.holds[index].is_released, statuses.outcome(cluster, index))
   var all = List<Finding?>()
   for id, document in family.documents {
     if document.signed > cluster.today {

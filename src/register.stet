@@ -1,9 +1,9 @@
 // The register: where each document is, why it's kept, and what became of each hold and each
-// matter. This module only puts the findings into words and columns.
+// matter. This module only puts statuses and findings into words and columns.
 import unicode
 import ./cluster { Cluster }
 import ./dates
-import ./findings { Outcome, Reason, Status }
+import ./statuses { Outcome, Reason, Status }
 import ./matters { Matter }
 import ./plan { Family }
 import ./preservation { Tally, Verdict }
@@ -26,14 +26,14 @@ pub fn Register.add(edit self, family: Family, cluster: Cluster) {
   proved require follows_plan(cluster, family) and cluster.today == @day
   claim @day == old @day
 
-  for id, status in findings.statuses(family, cluster) {
+  for id, status in statuses.of_documents(family, cluster) {
     place: Text = if status is :unsigned(_) { "-" } else { location(cluster, id) }
     @documents.push([indented_name(family, id), place, describe_status(status)])
   }
 
   for index, hold in cluster.office.holds {
     planned = family.holds[index]
-    var outcome = describe_outcome(findings.outcome(cluster, index))
+    var outcome = describe_outcome(statuses.outcome(cluster, index))
     if hold.is_released and planned.released is some(day) {
       outcome.add(", released on {dates.format(day)}")
     }

@@ -131,7 +131,7 @@ spec fn is_true_status(status: Status, id: DocumentId, family: Family, cluster: 
 }
 
 // Returns the status of each of the family's documents.
-pub fn statuses(family: Family, cluster: Cluster) -> List<Status> {
+pub fn of_documents(family: Family, cluster: Cluster) -> List<Status> {
   proved require follows_plan(cluster, family)
   claim result.size == family.documents.size
   claim every id, each in result { is_true_status(each, id, family, cluster) }
