@@ -4,7 +4,7 @@ import ./cluster { Cluster }
 import ./dates
 import ./matters { Matter }
 import ./plan { Family }
-import ./preservation { Finding }
+import ./findings { Finding }
 import ./protocol { Day }
 import ./register
 import ./simulation { follows_plan }
@@ -24,7 +24,7 @@ pub fn MatterReport.add(edit self, family: Family, cluster: Cluster, index: Size
   proved require follows_plan(cluster, family)
 
   held_from = dates.format(family.holds[index].placed)
-  for id, found in preservation.under_hold(family, cluster, index) {
+  for id, found in findings.under_hold(family, cluster, index) {
     finding = found else continue
     name = register.indented_name(family, id)
     @rows.push([name, register.location(cluster, id), held_from, describe_finding(finding)])

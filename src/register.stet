@@ -6,7 +6,7 @@ import ./dates
 import ./statuses { Outcome, Reason, Status }
 import ./matters { Matter }
 import ./plan { Family }
-import ./preservation { Tally, Verdict }
+import ./findings { Tally, Verdict }
 import ./protocol { Day, DocumentId, Site, contract }
 import ./simulation { follows_plan }
 
@@ -41,7 +41,7 @@ pub fn Register.add(edit self, family: Family, cluster: Cluster) {
     @holds.push([planned.name, family.name(), dates.format(planned.placed), outcome])
   }
 
-  preservation.count_family(edit @tallies, family, cluster)
+  findings.count_family(edit @tallies, family, cluster)
 }
 
 pub fn Register.text(self) -> Text {
@@ -71,7 +71,7 @@ fn Register.matter_rows(self) -> List<List<Text>> {
       "{tally.lost}",
       "{tally.gone}",
       "{tally.released}",
-      describe_verdict(preservation.verdict(matter, tally, @day)),
+      describe_verdict(findings.verdict(matter, tally, @day)),
     ])
   }
 
