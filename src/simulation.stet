@@ -92,10 +92,10 @@ type Simulation {
   network: Network,
   retries: Retries,
   calendar: List<(Day, Appointment)>,
-  kept: Size = 0,  // How many of the calendar's appointments are past.
+  past: Size = 0,  // How many of the calendar's appointments are past.
 }
   claim has_holds_in_order(@family) and is_calendar_of(@calendar, @family)
-  claim has_kept(@cluster, @family, @calendar, @kept)
+  claim has_been_through(@cluster, @family, @calendar, @past)
 
 // Returns the nodes as they are at the end of the plan's last day.
 pub fn run<E>(
@@ -140,15 +140,15 @@ pub fn run<E>(
   }
 
   simulation.cluster.advance_to(plan.until)
-  proof keeping_follows_plan(simulation.cluster, family, simulation.calendar, simulation.kept)
+  proof calendar_follows_plan(simulation.cluster, family, simulation.calendar, simulation.past)
   proof cluster.does_no_harm(simulation.cluster)
   simulation.cluster
 }
 
 fn Simulation.next_busy_day(self) -> Day? {
-  claim if @calendar.get(@kept) is some((next, _)) { result is some(day) and day <= next }
+  claim if @calendar.get(@past) is some((next, _)) { result is some(day) and day <= next }
 
-  next_appointment = @calendar.get(@kept).map(((day, _)) => day)
+  next_appointment = @calendar.get(@past).map(((day, _)) => day)
   next_message = sooner(@network.next_arrival(), @retries.next_due())
   sooner(sooner(next_appointment, next_message), @coming_deadline())
 }
@@ -166,13 +166,13 @@ fn Simulation.coming_deadline(self) -> Day? {
 // The office writes last, so it never orders a disposal or a purge on the day that a hold is
 // placed.
 fn Simulation.live<E>(edit self, today: Day, observe: fn(Event) fails E) {
-  proved require @kept >= @calendar.size or today <= @calendar[@kept].0
+  proved require @past >= @calendar.size or today <= @calendar[@past].0
   claim @family == old @family
   claim before Cluster.send_requests(sender) { follows_plan(sender, old @family) }
 
   @cluster.advance_to(today)
-  while @calendar.get(@kept) is some((day, appointment)) and day == today {
-    @kept += 1
+  while @calendar.get(@past) is some((day, appointment)) and day == today {
+    @past += 1
     match appointment {
       :place_hold => observe(:hold_placed(@cluster.place_hold()))
       :release_hold(number) => {
@@ -193,7 +193,7 @@ fn Simulation.live<E>(edit self, today: Day, observe: fn(Event) fails E) {
   if has_news or @cluster.office.wait_ends_on() == today { @cluster.stop_waiting() }
   if @cluster.office.certified_on == today { observe(:certified) }
 
-  proof keeping_follows_plan(@cluster, @family, @calendar, @kept)
+  proof calendar_follows_plan(@cluster, @family, @calendar, @past)
   @post_requests(observe)
 }
 
@@ -218,7 +218,7 @@ fn Simulation.post_requests<E>(edit self, observe: fn(Event) fails E) {
 }
 
 fn Simulation.deliver<E>(edit self, message: Message, observe: fn(Event) fails E) {
-  claim @family == old @family and @kept == old @kept and @calendar == old @calendar
+  claim @family == old @family and @past == old @past and @calendar == old @calendar
   claim @cluster.today == old @cluster.today
 
   today = @cluster.today

@@ -1,4 +1,4 @@
-// Why keeping the calendar's appointments in order carries out the plan.
+// Why going through the calendar's appointments in order carries out the plan.
 part of simulation
 
 spec fn placements_through(calendar: [(Day, Appointment)], day: Day) -> Int {
@@ -34,18 +34,18 @@ spec fn is_calendar_of(calendar: [(Day, Appointment)], family: Family) -> Bool {
     and has_releases(calendar, family, family.holds.size)
 }
 
-// The cluster has been through the calendar's first `kept` appointments, and no others.
-spec fn has_kept(
+// The cluster has been through the calendar's first `past` appointments, and no others.
+spec fn has_been_through(
   cluster: Cluster,
   family: Family,
   calendar: [(Day, Appointment)],
-  kept: Int,
+  past: Int,
 ) -> Bool {
   office = cluster.office
-  0 <= kept <= calendar.size
+  0 <= past <= calendar.size
     and office.schedules == family.documents.map(document => document.schedule)
-    and office.holds.size == calendar[..kept].count(entry => entry.1 == :place_hold)
-    and (every at in 0..kept {
+    and office.holds.size == calendar[..past].count(entry => entry.1 == :place_hold)
+    and (every at in 0..past {
       calendar[at].0 <= cluster.today
         and if calendar[at].1 is :release_hold(number) {
           1 <= number <= office.holds.size and office.holds[number - 1].is_released
@@ -58,15 +58,15 @@ spec fn has_kept(
     }
 }
 
-proof fn keeping_follows_plan(
+proof fn calendar_follows_plan(
   cluster: Cluster,
   family: Family,
   calendar: [(Day, Appointment)],
-  kept: Int,
+  past: Int,
 ) {
   require has_holds_in_order(family), is_calendar_of(calendar, family)
-  require has_kept(cluster, family, calendar, kept)
-  require kept == calendar.size or calendar[kept].0 > cluster.today
+  require has_been_through(cluster, family, calendar, past)
+  require past == calendar.size or calendar[past].0 > cluster.today
   claim follows_plan(cluster, family)
 
   prove cluster.office.holds.size == placements_through(calendar, cluster.today)
