@@ -1,8 +1,9 @@
 // A slow, plain model of the register. It reads only a sample's facts and the printed trace, so it
 // shares nothing with the plan's reader, the nodes, the statuses or the findings.
 import ./dates
+import ./matter_samples { SampleMatter }
 import ./protocol { Day }
-import ./samples { Dispute, File, Paper, Sample }
+import ./samples { Sample, SampleDocument, SampleFamily, SampleHold }
 
 const sites: List<Text> = ["working", "archive", "offsite"]
 
@@ -12,17 +13,17 @@ pub fn single_spaced(text: Str) -> List<Text> {
 }
 
 // One family's part of the trace.
-pub type Story { file: File, certify_after: Int?, until: Day, lines: List<(Day, Text)> }
+pub type Story { family: SampleFamily, certify_after: Int?, until: Day, lines: List<(Day, Text)> }
 
-pub fn Story.new(sample: Sample, file: File, trace: Str, until: Day) -> Story {
+pub fn Story.new(sample: Sample, family: SampleFamily, trace: Str, until: Day) -> Story {
   var lines = List<(Day, Text)>()
   for line in trace.lines() {
-    if line.cut_text(" {file.name()}: ") is (date, some(event)) {
+    if line.cut_text(" {family.name()}: ") is (date, some(event)) {
       lines.push((dates.parse(date) else panic("a line begins with its date"), event))
     }
   }
 
-  Story { file, certify_after: sample.certify_after, until, lines }
+  Story { family, certify_after: sample.certify_after, until, lines }
 }
 
 fn Story.days_of(self, event: Str) -> List<Day> {
@@ -42,12 +43,13 @@ fn Story.silent_on(self, day: Day) -> List<Text> {
   sites.filter(site => not is_by(@day_of("office gets {destroyed_at(site)}"), day))
 }
 
-// The office has had a paper sent to this repository, and hasn't heard that it left.
+// The office has had a document sent to this repository, and hasn't heard that it left.
 fn Story.is_in_doubt(self, site: Text, day: Day) -> Bool {
   at = sites.find(site) else panic("there's no such repository")
-  @file.papers.any(paper => {
-    (at == 0 or is_by(@day_of("office sends {sites[at - 1]} the order to move {paper.name}"), day))
-      and not is_by(@day_of("office gets word that {paper.name} has left {site}"), day)
+  @family.documents.any(document => {
+    (at == 0
+        or is_by(@day_of("office sends {sites[at - 1]} the order to move {document.name}"), day))
+      and not is_by(@day_of("office gets word that {document.name} has left {site}"), day)
   })
 }
 
@@ -61,26 +63,27 @@ fn Story.certified(self) -> Day? {
   })
 }
 
-fn Story.acknowledged(self, dispute: Dispute) -> Day? {
-  @day_of("office gets an acknowledgment of hold {dispute.name}")
+fn Story.acknowledged(self, hold: SampleHold) -> Day? {
+  @day_of("office gets an acknowledgment of hold {hold.name}")
 }
 
-fn Story.placed_disputes(self) -> List<Dispute> {
-  @file.disputes.filter(dispute => dispute.placed <= @until).sorted_by(dispute => dispute.placed)
+fn Story.placed_holds(self) -> List<SampleHold> {
+  @family.holds.filter(hold => hold.placed <= @until).sorted_by(hold => hold.placed)
 }
 
-fn Story.has_copy(self, at: Int, paper: Paper) -> Bool {
+fn Story.has_copy(self, at: Int, document: SampleDocument) -> Bool {
   site = sites[at]
-  (at == 0 or @has("{site} sends {sites[at - 1]} a receipt for {paper.name}"))
-    and not @has("{site} sends office word that {paper.name} has left {site}")
+  (at == 0 or @has("{site} sends {sites[at - 1]} a receipt for {document.name}"))
+    and not @has("{site} sends office word that {document.name} has left {site}")
     and not @has("{site} sends office {destroyed_at(site)}")
 }
 
-fn Story.location(self, paper: Paper) -> Text {
-  holders = [0, 1, 2].filter(at => @has_copy(at, paper))
+fn Story.location(self, document: SampleDocument) -> Text {
+  holders = [0, 1, 2].filter(at => @has_copy(at, document))
   first = holders.first() else return "none"
   names = holders.map(at => sites[at]).join(" and ")
-  is_moving = first < 2 and @has("{sites[first]} sends {sites[first + 1]} a copy of {paper.name}")
+  is_moving =
+    first < 2 and @has("{sites[first]} sends {sites[first + 1]} a copy of {document.name}")
   if is_moving and @destruction_began() is none {
     "{names} (moving to {sites[first + 1]})"
   } else {
@@ -88,42 +91,42 @@ fn Story.location(self, paper: Paper) -> Text {
   }
 }
 
-fn Story.reasons(self, paper: Paper) -> List<Text> {
+fn Story.reasons(self, document: SampleDocument) -> List<Text> {
   var reasons = List<Text>()
-  for dispute in @placed_disputes() {
-    if @acknowledged(dispute) is none {
-      reasons.push("hold {dispute.name} (not yet acknowledged)")
-    } else if not dispute.is_released_by(@until) {
-      reasons.push("hold {dispute.name}")
+  for hold in @placed_holds() {
+    if @acknowledged(hold) is none {
+      reasons.push("hold {hold.name} (not yet acknowledged)")
+    } else if not hold.is_released_by(@until) {
+      reasons.push("hold {hold.name}")
     }
   }
 
-  if @until <= paper.keep_through {
-    reasons.push("retention through {dates.format(paper.keep_through)}")
+  if @until <= document.keep_through {
+    reasons.push("retention through {dates.format(document.keep_through)}")
   }
 
-  end = @file.keep_through()
+  end = @family.keep_through()
   if @until <= end
-      and paper.keep_through != end
-      and @file.papers.first_where(other => other.keep_through == end) is some(longest) {
+      and document.keep_through != end
+      and @family.documents.first_where(other => other.keep_through == end) is some(longest) {
     reasons.push("retention of {longest.name} through {dates.format(end)}")
   }
 
   reasons
 }
 
-fn Story.status(self, paper: Paper) -> Text {
+fn Story.status(self, document: SampleDocument) -> Text {
   began = @destruction_began() else {
-    reasons = @reasons(paper)
+    reasons = @reasons(document)
     if reasons.is_empty() { return "awaiting the disposal order" }
     return "kept for {reasons.join("; ")}"
   }
 
-  late = @placed_disputes()
-    .filter(dispute => dispute.stands_on(@until))
-    .map(dispute => "late hold {dispute.name}")
+  late = @placed_holds()
+    .filter(hold => hold.stands_on(@until))
+    .map(hold => "late hold {hold.name}")
     .join("; ")
-  if @location(paper) != "none" {
+  if @location(document) != "none" {
     if late != "" { return "kept for {late}" }
     return "awaiting destruction, which began on {dates.format(began)}"
   }
@@ -142,25 +145,23 @@ fn Story.status(self, paper: Paper) -> Text {
   "destroyed, certified on {dates.format(certified)}{ending}"
 }
 
-fn Story.document_row(self, paper: Paper) -> Text {
-  if @until < paper.signed {
-    return "{paper.name} - to be signed on {dates.format(paper.signed)}"
+fn Story.document_row(self, document: SampleDocument) -> Text {
+  if @until < document.signed {
+    return "{document.name} - to be signed on {dates.format(document.signed)}"
   }
 
-  "{paper.name} {@location(paper)} {@status(paper)}"
+  "{document.name} {@location(document)} {@status(document)}"
 }
 
-fn Story.hold_row(self, dispute: Dispute) -> Text {
-  var row = "{dispute.name} {@file.name()} {dates.format(dispute.placed)} "
-  row.add(match (@acknowledged(dispute), @destruction_began()) {
+fn Story.hold_row(self, hold: SampleHold) -> Text {
+  var row = "{hold.name} {@family.name()} {dates.format(hold.placed)} "
+  row.add(match (@acknowledged(hold), @destruction_began()) {
     (some(day), _) => "acknowledged on {dates.format(day)}"
     (none, some(day)) => "TOO LATE: destruction began on {dates.format(day)}"
     (none, none) => "not yet acknowledged"
   })
 
-  if dispute.released is some(day) and day <= @until {
-    row.add(", released on {dates.format(day)}")
-  }
+  if hold.released is some(day) and day <= @until { row.add(", released on {dates.format(day)}") }
 
   row
 }
@@ -168,10 +169,10 @@ fn Story.hold_row(self, dispute: Dispute) -> Text {
 // Returns the register's lines, with a single space between words.
 pub fn expected_register(sample: Sample, trace: Str, until: Day) -> List<Text> {
   var documents = List<Text>(), holds = List<Text>()
-  for file in sample.files {
-    story = Story(sample, file, trace, until)
-    for paper in file.papers { documents.push(story.document_row(paper)) }
-    for dispute in story.placed_disputes() { holds.push(story.hold_row(dispute)) }
+  for family in sample.families {
+    story = Story(sample, family, trace, until)
+    for document in family.documents { documents.push(story.document_row(document)) }
+    for hold in story.placed_holds() { holds.push(story.hold_row(hold)) }
   }
 
   var lines: List<Text> = ["Register on {dates.format(until)}", "", "DOCUMENT LOCATION STATUS"]
@@ -181,12 +182,14 @@ pub fn expected_register(sample: Sample, trace: Str, until: Day) -> List<Text> {
 }
 
 // The last day on which a repository that had a copy sent word that it's gone.
-fn Story.last_erased(self, paper: Paper) -> Day? {
+fn Story.last_erased(self, document: SampleDocument) -> Day? {
   var days = List<Day>()
   for at, site in sites {
-    if at > 0 and not @has("{site} sends {sites[at - 1]} a receipt for {paper.name}") { continue }
+    if at > 0 and not @has("{site} sends {sites[at - 1]} a receipt for {document.name}") {
+      continue
+    }
 
-    words = @days_of("{site} sends office word that {paper.name} has left {site}")
+    words = @days_of("{site} sends office word that {document.name} has left {site}")
       + @days_of("{site} sends office {destroyed_at(site)}")
     if words.min() is some(day) { days.push(day) }
   }
@@ -194,32 +197,34 @@ fn Story.last_erased(self, paper: Paper) -> Day? {
   days.max()
 }
 
-fn Story.finding(self, dispute: Dispute, paper: Paper) -> Text {
-  if @location(paper) != "none" {
-    if not dispute.stands_on(@until) { return "released" }
-    if @acknowledged(dispute) is some(day) { return "secured on {dates.format(day)}" }
+fn Story.finding(self, hold: SampleHold, document: SampleDocument) -> Text {
+  if @location(document) != "none" {
+    if not hold.stands_on(@until) { return "released" }
+    if @acknowledged(hold) is some(day) { return "secured on {dates.format(day)}" }
     if @destruction_began() is none { return "UNSECURED: hold not yet acknowledged" }
     return "UNSECURED: hold too late"
   }
 
-  day = @last_erased(paper) else panic("a document starts with a copy")
-  if dispute.stands_on(day) { return "LOST on {dates.format(day)}, under the hold" }
-  "gone on {dates.format(day)}, {if day < dispute.placed { "before the hold" } else { "after release" }}"
+  day = @last_erased(document) else panic("a document starts with a copy")
+  if hold.stands_on(day) { return "LOST on {dates.format(day)}, under the hold" }
+  "gone on {dates.format(day)}, {if day < hold.placed { "before the hold" } else { "after release" }}"
 }
 
 // What's expected of one matter. Its rows have a single space between words.
-pub data Summary { matter: Dispute, until: Day, families: List<Text>, rows: List<Text> }
+pub data Summary { matter: SampleMatter, until: Day, families: List<Text>, rows: List<Text> }
 
 // The sample has the matter's holds typed out.
-pub fn Summary.new(matter: Dispute, sample: Sample, trace: Str, until: Day) -> Summary {
+pub fn Summary.new(matter: SampleMatter, sample: Sample, trace: Str, until: Day) -> Summary {
   var families = List<Text>(), rows = List<Text>()
-  for file in sample.files {
-    story = Story(sample, file, trace, until)
-    hold = story.placed_disputes().first_where(each => each.name == matter.name) else continue
-    families.push(file.name())
-    for paper in file.papers.filter(paper => paper.signed <= until) {
+  for family in sample.families {
+    story = Story(sample, family, trace, until)
+    hold = story.placed_holds().first_where(each => each.name == matter.name) else continue
+    families.push(family.name())
+    for document in family.documents.filter(document => document.signed <= until) {
       held_from = dates.format(hold.placed)
-      rows.push("{paper.name} {story.location(paper)} {held_from} {story.finding(hold, paper)}")
+      rows.push(
+        "{document.name} {story.location(document)} {held_from} {story.finding(hold, document)}"
+      )
     }
   }
 
@@ -272,10 +277,10 @@ fn Story.first_disposal_order(self) -> Day? {
 fn Story.paused_days(self) -> Set<Day> {
   var days = Set<Day>()
   first_order = @first_disposal_order() else return days
-  for dispute in @file.disputes {
-    answer = @acknowledged(dispute)
+  for hold in @family.holds {
+    answer = @acknowledged(hold)
     for day in first_order..=@until {
-      if dispute.stands_on(day) and not is_by(answer, day) { days.add(day) }
+      if hold.stands_on(day) and not is_by(answer, day) { days.add(day) }
     }
   }
 
@@ -292,43 +297,43 @@ pub fn Story.expect_punctuality(self, sample: Sample) {
     @expect_request([site], "the order to purge", sample.retry_after, day => {
       is_by(news, day)
         and not (is_by(emptied[at], day) or is_by(certified, day))
-        and not @file.disputes.any(dispute => dispute.stands_on(day))
+        and not @family.holds.any(hold => hold.stands_on(day))
     })
   }
 
   pause = @paused_days()
-  for paper in @file.papers {
-    paused_days = if paper.name == @file.name() { Set<Day>() } else { pause }
-    order = "the order to move {paper.name}"
-    archived = @day_of("office gets word that {paper.name} has left working")
-    offsite = @day_of("office gets word that {paper.name} has left archive")
+  for document in @family.documents {
+    paused_days = if document.name == @family.name() { Set<Day>() } else { pause }
+    order = "the order to move {document.name}"
+    archived = @day_of("office gets word that {document.name} has left working")
+    offsite = @day_of("office gets word that {document.name} has left archive")
     @expect_request(["working"], order, sample.retry_after, day => {
-      paper.signed + sample.archive_after <= day
+      document.signed + sample.archive_after <= day
         and not (is_by(archived, day) or is_by(news, day) or paused_days.has(day))
     })
 
     @expect_request(["archive"], order, sample.retry_after, day => {
-      paper.signed + sample.offsite_after <= day
+      document.signed + sample.offsite_after <= day
         and is_by(archived, day)
         and not (is_by(offsite, day) or is_by(news, day) or paused_days.has(day))
     })
   }
 
-  answers = @file.disputes.map(dispute => @acknowledged(dispute))
-  for index, dispute in @file.disputes {
-    expect @days_of("a reviewer places hold {dispute.name}")
-      == [dispute.placed].filter(day => day <= @until)
-    expect @days_of("a reviewer releases hold {dispute.name}")
-      == [dispute.released].filter_map(day => day).filter(day => day <= @until)
-    @expect_request(sites, "hold {dispute.name}", sample.retry_after, day => {
-      dispute.placed <= day and not (is_by(answers[index], day) or is_by(news, day))
+  answers = @family.holds.map(hold => @acknowledged(hold))
+  for index, hold in @family.holds {
+    expect @days_of("a reviewer places hold {hold.name}")
+      == [hold.placed].filter(day => day <= @until)
+    expect @days_of("a reviewer releases hold {hold.name}")
+      == [hold.released].filter_map(day => day).filter(day => day <= @until)
+    @expect_request(sites, "hold {hold.name}", sample.retry_after, day => {
+      hold.placed <= day and not (is_by(answers[index], day) or is_by(news, day))
     })
   }
 
-  end = @file.keep_through()
+  end = @family.keep_through()
   @expect_request(sites, "the disposal order", sample.retry_after, day => {
-    end < day and not is_by(news, day) and every index, dispute in @file.disputes {
-      day < dispute.placed or (dispute.is_released_by(day) and is_by(answers[index], day))
+    end < day and not is_by(news, day) and every index, hold in @family.holds {
+      day < hold.placed or (hold.is_released_by(day) and is_by(answers[index], day))
     }
   })
 }
@@ -338,7 +343,7 @@ pub fn Story.expect_holds_obeyed(self) {
   for (day, line) in @lines {
     is_destructive = line.contains("the disposal order") or line.contains("the order to purge")
     if line.starts_with("office sends") and is_destructive {
-      expect not @file.disputes.any(dispute => dispute.stands_on(day))
+      expect not @family.holds.any(hold => hold.stands_on(day))
     }
   }
 }
@@ -347,37 +352,33 @@ pub fn Story.expect_holds_obeyed(self) {
 pub fn Story.expect_nothing_after_certificate(self) {
   certified = @day_of("office certifies the disposal") else return
   expect @days_of("office sends").all(day => day < certified)
-  for paper in @file.papers {
-    expect @location(paper) == "none" and is_by(@last_erased(paper), certified)
+  for document in @family.documents {
+    expect @location(document) == "none" and is_by(@last_erased(document), certified)
   }
 }
 
 // Rule 6, for a story that has gone on long after the plan's last date.
 pub fn Story.expect_finished(self) {
-  is_held = @file.disputes.any(dispute => {
-    dispute.released is none and @acknowledged(dispute) is not none
-  })
+  is_held = @family.holds.any(hold => { hold.released is none and @acknowledged(hold) is not none })
 
   // Under a late hold, a disposal is only finished if orders that were already sent get through,
   // or the wait ends with nothing left.
   is_stopped =
-    not is_held and @file.disputes.any(dispute => dispute.released is none) and @certified() is none
+    not is_held and @family.holds.any(hold => hold.released is none) and @certified() is none
 
   expect @has("office certifies the disposal") == not (is_held or is_stopped)
   if is_stopped {
     expect sites.any(site => @has("office gets {destroyed_at(site)}"))
   } else {
-    for paper in @file.papers {
-      expect @location(paper) == if is_held { "offsite" } else { "none" }
+    for document in @family.documents {
+      expect @location(document) == if is_held { "offsite" } else { "none" }
     }
   }
 
   // A hold can only lose to an order that was written before it was placed.
   first_order = @first_disposal_order()
-  for dispute in @file.disputes {
-    if @acknowledged(dispute) is none {
-      expect not is_held and is_by(first_order, dispute.placed - 1)
-    }
+  for hold in @family.holds {
+    if @acknowledged(hold) is none { expect not is_held and is_by(first_order, hold.placed - 1) }
   }
 }
 

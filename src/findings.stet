@@ -1,11 +1,11 @@
 // What became of each document under a matter's hold, and what that adds up to, before it's put
 // into words. Like the register's statuses, it goes by what's really in the repositories.
 import ./cluster { Cluster, has_begun_destruction, is_intact, is_stored, last_erased_on }
-import ./statuses { Outcome }
 import ./matters { Matter }
 import ./plan { Family, PlannedHold }
 import ./protocol { Day }
 import ./simulation { follows_plan, is_released_by, stands_on }
+import ./statuses { Outcome }
 
 pub type Finding =
   | released

@@ -2,9 +2,9 @@
 import unicode
 import ./cluster { Cluster }
 import ./dates
+import ./findings { Finding }
 import ./matters { Matter }
 import ./plan { Family }
-import ./findings { Finding }
 import ./protocol { Day }
 import ./register
 import ./simulation { follows_plan }

@@ -1,5 +1,5 @@
 import random
-import ./dockets { Docket }
+import ./matter_samples { SampleWithMatters }
 import ./network { Delay }
 import ./samples { Sample }
 
@@ -78,7 +78,7 @@ test "a word with a `#` is refused if it could be part of a name, and is otherwi
   seed: u32,
 ) {
   var rng = random.new(seed)
-  plain = Docket(edit rng).plan(samples.first_day)
+  plain = SampleWithMatters(edit rng).plan(samples.first_day)
   expected = parse(plain)
   marks: List<Text> = ["#", "#", "#12", "##", "#é", "#\u{a0}x"]
   rests: List<Text> = ["", " ", "\tx", " #13", " # x", " from 2020-01-01"]

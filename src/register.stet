@@ -3,12 +3,12 @@
 import unicode
 import ./cluster { Cluster }
 import ./dates
-import ./statuses { Outcome, Reason, Status }
+import ./findings { Tally, Verdict }
 import ./matters { Matter }
 import ./plan { Family }
-import ./findings { Tally, Verdict }
 import ./protocol { Day, DocumentId, Site, contract }
 import ./simulation { follows_plan }
+import ./statuses { Outcome, Reason, Status }
 
 pub type Register {
   pub readonly day: Day,

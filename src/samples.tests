@@ -1,25 +1,30 @@
 // Random plans, as the facts that a reviewer has in mind and as the text that they'd write. All of
 // the dates fall within a few weeks, so that they often tie and holds often race disposals.
+// The types mirror the plan's, but are kept apart from them so that the model shares none of its
+// code.
 import random
 import ./dates
 import ./protocol { Day, Site }
 
 pub const first_day: Day = 18_262  // 2020-01-01
 
-pub data Paper { name: Text, signed: Day, keep_through: Day }
-pub data Dispute { name: Text, placed: Day, released: Day? }
+pub data SampleDocument { name: Text, signed: Day, keep_through: Day }
+pub data SampleHold { name: Text, placed: Day, released: Day? }
 
-// The contract is the first paper. The disputes are in no order.
-pub data File { papers: List<Paper>, disputes: List<Dispute> }
+// The contract is the first document. The holds are in no order.
+pub data SampleFamily { documents: List<SampleDocument>, holds: List<SampleHold> }
 
-pub fn File.name(self) -> Str { @papers[0].name }
-pub fn File.keep_through(self) -> Day { @papers.map(paper => paper.keep_through).max() else 0 }
+pub fn SampleFamily.name(self) -> Str { @documents[0].name }
 
-pub fn Dispute.is_released_by(self, day: Day) -> Bool {
+pub fn SampleFamily.keep_through(self) -> Day {
+  @documents.map(document => document.keep_through).max() else 0
+}
+
+pub fn SampleHold.is_released_by(self, day: Day) -> Bool {
   @released is some(released) and released <= day
 }
 
-pub fn Dispute.stands_on(self, day: Day) -> Bool { @placed <= day and not @is_released_by(day) }
+pub fn SampleHold.stands_on(self, day: Day) -> Bool { @placed <= day and not @is_released_by(day) }
 
 pub data Sample {
   archive_after: Int,
@@ -27,12 +32,12 @@ pub data Sample {
   retry_after: Int,
   certify_after: Int? = none,
   network: Text,
-  files: List<File>,
+  families: List<SampleFamily>,
 }
 
 pub fn Sample.new(edit rng: random.Rng) -> Sample {
-  var files = List<File>()
-  for number in 0..8 { files.push(random_file(number, edit rng)) }
+  var families = List<SampleFamily>()
+  for number in 0..8 { families.push(random_family(number, edit rng)) }
 
   archive_after = rng.below(20)
   Sample {
@@ -40,7 +45,7 @@ pub fn Sample.new(edit rng: random.Rng) -> Sample {
     offsite_after: max(archive_after, rng.below(30)),  // An earlier one would be refused.
     retry_after: rng.between(1, 7),
     network: random_network(edit rng),
-    files,
+    families,
   }
 }
 
@@ -53,21 +58,25 @@ pub fn Sample.with_wait(edit rng: random.Rng) -> Sample {
 }
 
 // No name begins with another, so a line of the trace can be found by how it begins.
-fn random_file(number: Int, edit rng: random.Rng) -> File {
-  var papers = List<Paper>(), disputes = List<Dispute>()
+fn random_family(number: Int, edit rng: random.Rng) -> SampleFamily {
+  var documents = List<SampleDocument>(), holds = List<SampleHold>()
   start = first_day + rng.below(10)
   for index in 0..rng.between(1, 4) {
     signed = if index == 0 { start } else { start + rng.below(10) }
-    papers.push(Paper { name: "d{number}{index}", signed, keep_through: signed + rng.below(15) })
+    documents.push(SampleDocument {
+      name: "d{number}{index}",
+      signed,
+      keep_through: signed + rng.below(15),
+    })
   }
 
   for index in 0..rng.below(4) {
     placed = first_day + rng.below(40)
     released: Day? = if rng.below(4) == 0 { none } else { placed + rng.below(12) }
-    disputes.push(Dispute { name: "h{index}", placed, released })
+    holds.push(SampleHold { name: "h{index}", placed, released })
   }
 
-  File { papers, disputes }
+  SampleFamily { documents, holds }
 }
 
 fn random_network(edit rng: random.Rng) -> Text {
@@ -90,23 +99,27 @@ pub fn Sample.settings(self, until: Day) -> Text {
     + "archive after {@archive_after} days\noffsite after {@offsite_after} days\n"
 }
 
-pub fn Dispute.line(self, keyword: Str) -> Text {
-  ending = @released.map(day => " released {dates.format(day)}") else ""
-  "{keyword} {@name} placed {dates.format(@placed)}{ending}\n"
+// The end of a `hold` or a `matter` line.
+pub fn placing(placed: Day, released: Day?) -> Text {
+  ending = released.map(day => " released {dates.format(day)}") else ""
+  "placed {dates.format(placed)}{ending}"
 }
 
-pub fn File.lines(self) -> Text {
+pub fn SampleFamily.lines(self) -> Text {
   var lines = ""
-  for index, paper in @papers {
+  for index, document in @documents {
     kind = if index == 0 { "contract" } else { "amendment" }
-    period = "{paper.keep_through - paper.signed} days"
-    lines.add("{kind} {paper.name} signed {dates.format(paper.signed)} keep {period}\n")
+    period = "{document.keep_through - document.signed} days"
+    lines.add("{kind} {document.name} signed {dates.format(document.signed)} keep {period}\n")
   }
 
-  for dispute in @disputes { lines.add(dispute.line("hold")) }
+  for hold in @holds {
+    lines.add("hold {hold.name} {placing(hold.placed, hold.released)}\n")
+  }
+
   lines
 }
 
 pub fn Sample.plan(self, until: Day) -> Text {
-  @settings(until) + @files.map(file => file.lines()).join("")
+  @settings(until) + @families.map(family => family.lines()).join("")
 }

@@ -19,9 +19,9 @@ fn audited_trace(sample: Sample, until: Day) -> Text {
 
   // Whatever the model says, only a certified disposal is called destroyed.
   for row in register.filter(line => line.contains("destroyed")) {
-    expect sample.files.any(file => {
-      file.papers.any(paper => row.starts_with(paper.name))
-        and trace.contains(" {file.name()}: office certifies the disposal\n")
+    expect sample.families.any(family => {
+      family.documents.any(document => row.starts_with(document.name))
+        and trace.contains(" {family.name()}: office certifies the disposal\n")
     })
   }
 
@@ -53,11 +53,11 @@ fn audit_whole_run(sample: Sample, edit rng: random.Rng) {
   with_tool(() => {
     start = audited_trace(sample, soon)
     whole = audited_trace(sample, much_later)
-    for file in sample.files {
-      so_far = Story(sample, file, start, soon)
+    for family in sample.families {
+      so_far = Story(sample, family, start, soon)
       so_far.expect_punctuality(sample)
 
-      story = Story(sample, file, whole, much_later)
+      story = Story(sample, family, whole, much_later)
       story.expect_holds_obeyed()
       story.expect_nothing_after_certificate()
       story.expect_finished()
