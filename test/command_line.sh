@@ -1,21 +1,10 @@
 #!/bin/sh
-# Tests the output and exit codes of the built program, $PROGRAM. It runs in an empty folder.
+# Tests the output and exit codes of the built program.
 set -eu
-
-# Runs a command, saves what it prints in the files out and err, and checks its exit code.
-expect_exit() {
-  expected_code=$1
-  shift
-  code=0
-  "$@" > out 2> err || code=$?
-  if [ "$code" != "$expected_code" ]; then
-    echo "$*: expected exit code $expected_code, but got $code: $(cat err)"
-    exit 1
-  fi
-}
+. "$(dirname "$0")/helpers.sh"
 
 expect_text() {
-  grep -qF -- "$2" "$1" || { echo "expected '$2' in $1, but got: $(cat "$1")"; exit 1; }
+  grep -qF -- "$2" "$1" || fail "expected '$2' in $1, but got: $(cat "$1")"
 }
 
 cat > plan <<PLAN
@@ -56,8 +45,10 @@ fi
 
 # A reader that stops early ends the run quietly. This trace is far longer than a pipe can hold.
 echo 'lose 100%' | cat plan - > lossy
-{ "$PROGRAM" lossy --trace --until 2200-01-01 2> err || echo $? > code; } | head -n 1 > out
-[ "$(cat code err)" = 141 ] || { echo "after a closed pipe, got: $(cat code err)"; exit 1; }
+{
+  timeout "$time_limit" "$PROGRAM" lossy --trace --until 2200-01-01 2> err || echo $? > code
+} | head -n 1 > out
+[ "$(cat code err)" = 141 ] || fail "after a closed pipe, got: $(cat code err)"
 
 expect_exit 0 "$PROGRAM" --help
 expect_text out usage

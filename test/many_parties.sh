@@ -1,13 +1,13 @@
 #!/bin/sh
-# Runs plans with many parties, and very long names, through the built program, $PROGRAM.
+# Runs plans with many parties, and very long names, through the built program.
 set -eu
+. "$(dirname "$0")/helpers.sh"
 
-expect_refusal() {
-  code=0
-  timeout 30 "$PROGRAM" plan > register 2> error || code=$?
-  [ "$code" = 1 ] || { echo "exit code $code"; exit 1; }
-  grep -q "^holds: line $1: the party " error
-  grep -q " on line $2, but is typed differently$" error
+# The plan is refused at the first of these lines, for a look-alike of the party on the second.
+expect_look_alike() {
+  expect_exit 1 "$PROGRAM" plan
+  expect_rows 1 "^holds: line $1: the party " err
+  expect_rows 1 " on line $2, but is typed differently$" err
 }
 
 # Of 500,001 parties, only the last looks like another, which is the first.
@@ -19,7 +19,7 @@ awk 'BEGIN {
   }
   print "party MÜLLER-0"
 }' > plan
-expect_refusal 600004 5
+expect_look_alike 600004 5
 
 # Two names have the same million accents, above and below one letter, typed in different orders.
 awk 'BEGIN {
@@ -29,4 +29,4 @@ awk 'BEGIN {
   printf "\nparty a"
   for (i = 0; i < 500000; i++) printf "\314\243\314\201"
 }' > plan
-expect_refusal 6 5
+expect_look_alike 6 5

@@ -1,11 +1,7 @@
 #!/bin/sh
-# Runs plans with many matters through the built program, $PROGRAM. Each run takes a few seconds.
+# Runs plans with many matters through the built program.
 set -eu
-
-expect_rows() {
-  count=$(grep -c "$2" out) || true
-  [ "$count" = "$1" ] || { echo "$count rows have '$2', and not $1"; exit 1; }
-}
+. "$(dirname "$0")/helpers.sh"
 
 # 100,000 families, and 1,000 matters of 100 each. Half name a party, and half name each contract.
 awk 'BEGIN {
@@ -21,9 +17,9 @@ awk 'BEGIN {
     print "amendment a" i " signed 2011-01-01 keep 3 years"
   }
 }' > plan
-timeout 30 "$PROGRAM" plan > out
+run_plan
 expect_rows 1000 '^m[0-9]*  *100  *200  *0  *0  *0  *0  *secure$'
-timeout 30 "$PROGRAM" plan --matter m999 > out
+run_plan --matter m999
 expect_rows 200 '[ac][0-9]*999  *offsite  *2012-01-01  secured on '
 
 # One party is in every family, and is covered 100,000 times over. The last family has 100,000
@@ -36,7 +32,7 @@ awk 'BEGIN {
   print "matter all placed 2020-01-01"
   for (i = 0; i < 100000; i++) print "covers party bank from " 2021 + i % 5000 "-01-01"
 }' > plan
-timeout 30 "$PROGRAM" plan > out
+run_plan
 expect_rows 100000 '^m[0-9]*  *1  *0  *0  *0  *1  *0  *nothing held$'
-timeout 30 "$PROGRAM" plan --matter all > out
+run_plan --matter all
 expect_rows 100000 '^c[0-9]*  *none  *2021-01-01  gone on 2013-01-03, before the hold$'
