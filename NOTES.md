@@ -47,8 +47,8 @@ These are the ones that neither SPEC.md nor README.md gives.
 - On one day, holds are placed first, then released, and only then may the office order a disposal
   or a purge. So a hold stops an order that would go out on the day that it's placed, and one that's
   released on that same day never stands.
-- A release takes effect at the office at once, but a hold that's released before it's answered is
-  still sent.
+- A hold with no release date lasts forever. A release takes effect at the office at once, but a hold
+  that's released before it's answered is still sent.
 - The office orders a disposal on the first day that it may, with no approval step.
 - Once the office has heard of destruction it orders no moves, even to finish one that has begun.
 - The same plan and seed give the same run. A family's luck depends on the seed and on its position
@@ -63,7 +63,7 @@ These are the ones that neither SPEC.md nor README.md gives.
   outlasts the document's own. If several tie, it names the one that's first in the plan.
 - A status names its holds in the order of the holds table.
 - The register leaves out holds that are placed after its date. A matter that's placed has its row
-  even if that leaves it no holds, and can be `secure` while a family's `from` is still to come.
+  even if that leaves it no holds.
 - `--matter` knows every matter in the plan, so one that's yet to be placed has only its headings.
   A typed hold's name is unknown to it. A mistake in the plan is reported before an unknown name.
 - With `--matter`, the trace has all that happens to each family that it shows, other holds included.

@@ -4,6 +4,9 @@ import server/scenarios { CommandResult, run_command, write_file }
 
 const example: Str = embed "../examples/department.plan"
 const example_register: Str = embed "../examples/department.register"
+const first_plan: Str = embed "../examples/first.plan"
+const first_register: Str = embed "../examples/first.register"
+const readme: Str = embed "../README.md"
 
 with scenarios
 
@@ -29,6 +32,11 @@ pub fn expect_mistake(input: Str, message: Str) {
 // The first three lines of most plans in these tests.
 pub fn settings(until: Str) -> Text {
   "until {until}\narchive after 2 years\noffsite after 5 years\n"
+}
+
+test "the plan that README.md begins with runs as shown" {
+  expect readme.contains(first_plan) and readme.contains(first_register)
+  expect_output("", first_plan, first_register)
 }
 
 test "the example gives its register, from a file or from standard input" {
