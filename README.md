@@ -106,12 +106,10 @@ Names are otherwise compared exactly, so `Müller` and `Muller` are two parties.
 
 ## Matters
 
-A *matter* is one dispute over many families.
-
-It places one hold, with its own name, on each family that it covers, anywhere in the plan.
-The hold is placed on the earliest date among the `covers` lines that reach that family. Without
-`from`, that's the matter's date. The matter's release releases them all. The run is exactly as if
-those holds were typed at each family's end, in the matters' order.
+A *matter* is one dispute over many families. It places one hold, with its own name, on each family that
+it covers, anywhere in the plan. The hold is placed on the earliest date among the `covers` lines that
+reach that family. Without `from`, that's the matter's date. The matter's release releases them all.
+The run is exactly as if those holds were typed at each family's end, in the matters' order.
 
 The register ends with a row for each matter that's placed so far, in the plan's order. For
 [this plan](examples/matters.plan), that's:
@@ -237,7 +235,8 @@ doesn't run out. They start from the plan as it was read, and end before anythin
 
 - **Documents survive** (src/cluster_rules.stet). Every document in a family has a copy while an
   acknowledged hold stands, or any of its retention periods runs. Until destruction begins, no move
-  loses a document, comes early or leaves a stray copy.
+  loses a document or comes early. Its only copies are then where the office last heard it was and, if
+  it's due to move, in the next repository.
 - **Answers are final** (src/cluster_rules.stet). The office never takes back an answer to a hold. It
   calls one too late only if destruction has begun, by an order from before the hold was placed.
 - **Certificates are true** (src/cluster_rules.stet, src/office.stet). Once a disposal is certified, no
